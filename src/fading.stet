@@ -1,0 +1,70 @@
+// Counts of births and deaths that halve every ten seconds, in integer arithmetic.
+//
+// Nothing has to visit a count for it to fade. It remembers when it was last brought up to date,
+// and catches up when it's next used.
+
+const half_life = 10s
+const ticks_per_half_life = 100
+
+// A count is stored in 1,024ths, so that small ones fade smoothly too.
+const one = 1024
+
+// What's left of a count after each number of ticks, in 65,536ths.
+const remaining: List<Int> = List.filled_by(ticks_per_half_life, ticks => {
+  (65536.0 * F64(0.5).pow(F64(ticks) / F64(ticks_per_half_life))).round().to_int_clamped(0, 65536)
+})
+
+// Counts fade a step at a time, and the steps are numbered from boot.
+pub type Tick = distinct Int
+
+pub fn tick_at(now: Duration) -> Tick { Tick(now / (half_life / ticks_per_half_life)) }
+
+// A copy is a birth that runs the same program as the founder of the branch that's being counted.
+pub type Counts { as_of: Tick, births: Int = 0, deaths: Int = 0, copies: Int = 0 }
+
+// The counts at some moment, to the nearest whole process. Growth is births less deaths.
+pub data Reading { births: Int, deaths: Int, copies: Int, growth: Int }
+
+pub fn Counts.new(now: Tick) -> Counts { Counts { as_of: now } }
+
+pub fn Counts.add_birth(edit self, now: Tick, is_copy: Bool) {
+  self = @faded(now)
+  @births += one
+  if is_copy { @copies += one }
+}
+
+pub fn Counts.add_death(edit self, now: Tick) {
+  self = @faded(now)
+  @deaths += one
+}
+
+pub fn Counts.read(self, now: Tick) -> Reading {
+  Counts { births, deaths, copies, .. } = @faded(now)
+  Reading {
+    births: rounded(births),
+    deaths: rounded(deaths),
+    copies: rounded(copies),
+    growth: rounded(births - deaths),
+  }
+}
+
+inline fn Counts.faded(self, now: Tick) -> Counts {
+  ticks = Int(now) - Int(@as_of)
+  if ticks == 0 { return self }
+  Counts {
+    as_of: now,
+    births: fade(@births, ticks),
+    deaths: fade(@deaths, ticks),
+    copies: fade(@copies, ticks),
+  }
+}
+
+fn fade(count: Int, ticks: Int) -> Int {
+  require ticks >= 0
+
+  halvings = ticks / ticks_per_half_life
+  if halvings >= 63 { return 0 }
+  ((count >> halvings) * remaining[ticks % ticks_per_half_life]) >> 16
+}
+
+fn rounded(count: Int) -> Int { (count + one / 2).floor_div(one) }
