@@ -1,0 +1,105 @@
+// The process table. Its first slots are reserved for the owner's login.
+import ./lineage { Branch }
+import ./pool { Pool }
+
+// This is Linux's limit on process ids.
+pub const max_slots = 1 << 22
+
+pub type Slot = u32
+
+// `is_login` is true of the owner's login and its descendants.
+pub data Process { pid: Int, home: Branch, is_login: Bool }
+
+pub type ProcessTable { pub readonly slots: List<Process?>, reserve: Pool, ordinary: Pool }
+  claim @slots.size == @reserve.size() + @ordinary.size() and @slots.size <= max_slots
+
+  // An ordinary process never holds a reserved slot.
+  claim every slot in 0..@reserve.size() {
+    if @slots[slot] is some(process) { process.is_login }
+  }
+
+  claim every i, is_taken in @reserve.is_taken { is_taken == (@slots[i] is not none) }
+  claim every i, is_taken in @ordinary.is_taken {
+    is_taken == (@slots[@reserve.size() + i] is not none)
+  }
+
+pub fn ProcessTable.new(slots: Size, reserved: Size) -> ProcessTable {
+  require reserved <= slots <= max_slots
+  claim result.slots.size == slots and result.reserved_slots() == reserved
+
+  ProcessTable {
+    slots: List<Process?>.filled(slots, none),
+    reserve: Pool(reserved),
+    ordinary: Pool(slots - reserved),
+  }
+}
+
+pub fn ProcessTable.reserved_slots(self) -> Size { @reserve.size() }
+pub fn ProcessTable.ordinary_slots(self) -> Size { @ordinary.size() }
+
+// How many ordinary slots are free.
+pub fn ProcessTable.room(self) -> Size { @ordinary.free }
+
+pub fn ProcessTable.at(self, slot: Slot) -> Process {
+  @slots[slot] else panic("the slot is in use")
+}
+
+// Finds a slot for a new process. Even a login takes an ordinary one if it can, which leaves the
+// reserve for the next login.
+pub fn ProcessTable.admit(edit self, process: Process) -> Slot? {
+  claim @reserved_slots() == old @reserved_slots()
+
+  // No process is overwritten.
+  claim if result is some(slot) {
+    slot < @slots.size
+      and (old @slots)[slot] is none
+      and @slots == (old @slots).with_item_at(slot, process)
+  } else {
+    @slots == old @slots
+  }
+
+  // Nobody is refused while there's an ordinary slot.
+  claim if (old @slots)[@reserved_slots()..].has(none) { result is not none }
+
+  // The owner can only be locked out by the owner's own processes.
+  claim if process.is_login and result is none {
+    (old @slots)[..@reserved_slots()].all(held => held is some(other) and other.is_login)
+  }
+
+  slot = if @ordinary.acquire() is some(number) {
+    u32(@reserve.size() + number)
+  } else if process.is_login {
+    try @reserve.acquire()
+  } else {
+    return none
+  }
+
+  @slots[slot] = process
+  slot
+}
+
+pub fn ProcessTable.remove(edit self, slot: Slot) -> Process {
+  claim (old @slots)[slot] == result and @slots == (old @slots).with_item_at(slot, none)
+  claim @reserved_slots() == old @reserved_slots()
+
+  process = @slots[slot].take() else panic("the slot is in use")
+  if slot < @reserve.size() {
+    @reserve.release(slot)
+  } else {
+    @ordinary.release(u32(slot - @reserve.size()))
+  }
+
+  process
+}
+
+test "when the ordinary slots are gone, only a login gets in" {
+  ordinary = Process { pid: 1, home: 1, is_login: false }
+  login = Process { pid: 2, home: 2, is_login: true }
+  var processes = ProcessTable(slots: 3, reserved: 1)
+  expect processes.admit(login) == 1 and processes.admit(ordinary) == 2
+  expect processes.admit(ordinary) is none
+  expect processes.admit(login) == 0 and processes.admit(login) is none
+
+  expect processes.remove(0) == login and processes.admit(ordinary) is none
+  expect processes.remove(1) == login and processes.admit(ordinary) == 1
+}
