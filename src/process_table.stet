@@ -40,6 +40,10 @@ pub fn ProcessTable.ordinary_slots(self) -> Size { @ordinary.size() }
 // How many ordinary slots are free.
 pub fn ProcessTable.room(self) -> Size { @ordinary.free }
 
+pub fn ProcessTable.has_room(self, is_login: Bool) -> Bool {
+  @ordinary.free > 0 or (is_login and @reserve.free > 0)
+}
+
 pub fn ProcessTable.at(self, slot: Slot) -> Process {
   @slots[slot] else panic("the slot is in use")
 }
@@ -48,6 +52,7 @@ pub fn ProcessTable.at(self, slot: Slot) -> Process {
 // reserve for the next login.
 pub fn ProcessTable.admit(edit self, process: Process) -> Slot? {
   claim @reserved_slots() == old @reserved_slots()
+  claim (result is not none) == (old self).has_room(process.is_login)
 
   // No process is overwritten.
   claim if result is some(slot) {

@@ -1,0 +1,209 @@
+// A simulated machine, which runs a script's programs under the governor and records what happens.
+import random
+import ./governor { Governor }
+import ./lineage { Program }
+import ./process_table { Slot }
+import ./script { Launch, Script }
+
+const fork_time = 1ms
+
+// A process that finds the table full tries again after this long, as a shell does.
+const retry_time = 100ms
+
+// What became of the processes that ran one program, and of the forks that they asked for.
+pub data Tally {
+  started: Int = 0,
+  finished: Int = 0,
+  run_time: Duration = 0s,  // The total of those that finished.
+  forks: Int = 0,
+  refused: Int = 0,  // How many forks found the table full at least once.
+  waited: Duration = 0s,
+}
+
+pub type Entry = login(Program, slot: Slot?) | start_refused(Program)
+
+pub data History {
+  tallies: List<Tally>,
+  timeline: List<(Duration, Entry)> = [],
+  peak: Int = 0,
+  stopped_at: Duration = 0s,
+}
+
+// A slot is used again, so it takes a pid as well to name a process.
+data Handle { slot: Slot, pid: Int }
+
+// A fork that has been asked for, and hasn't happened yet.
+data Request { since: Duration, was_refused: Bool = false }
+
+data Task {
+  pid: Int,
+  program: Program,
+  parent: Handle?,
+  born: Duration,
+  next_step: Size = 0,
+  children: Int = 0,
+  wakes_at_children: Int? = none,
+  request: Request? = none,
+}
+
+type Action = resume(Handle) | launch(Launch)
+
+// Events that are due together happen in the order that they were scheduled.
+data Event { at: Duration, order: Int, action: Action }
+
+fn is_earlier(a: Event, b: Event) -> Bool { a.at < b.at or (a.at == b.at and a.order < b.order) }
+
+type Machine {
+  script: read Script,
+  governor: Governor,
+  rng: random.Rng,
+  tasks: List<Task?>,
+  loop_counters: List<Int>,  // Each slot has one for each level of loop.
+  history: History,
+  events: Heap<Event> = Heap(),
+  scheduled: Int = 0,
+  live: Int = 0,
+  now: Duration = 0s,
+}
+
+// Runs until there's nothing left to happen, or until the script's stop.
+pub fn run(script: Script, seed: u64) -> History {
+  var machine = Machine {
+    script,
+    governor: Governor(script.slots, script.reserved),
+    rng: random.new(seed),
+    tasks: List<Task?>.filled(script.slots, none),
+    loop_counters: List.filled(script.slots * script.loop_levels, 0),
+    history: History { tallies: List.filled(script.programs.size, Tally {}) },
+  }
+
+  for launch in script.launches { machine.schedule(launch.at, :launch(launch)) }
+  machine.run_events()
+  take machine.history
+}
+
+fn Machine.run_events(edit self) {
+  while @events.pop(is_earlier) is some(event) {
+    if event.action is :resume(handle) and not @is_alive(handle) { continue }
+    @now = min(event.at, @script.stop)
+    if @now == @script.stop { break }
+    match event.action {
+      :resume(handle) => @resume(handle)
+      :launch(launch) => @launch(launch)
+    }
+  }
+
+  for slot in 0..@tasks.size {
+    if @tasks[slot] is not none { @close_request(u32(slot)) }
+  }
+
+  @history.stopped_at = @now
+}
+
+fn Machine.schedule(edit self, at: Duration, action: Action) {
+  @scheduled += 1
+  @events.push(Event { at, order: @scheduled, action }, is_earlier)
+}
+
+fn Machine.is_alive(self, handle: Handle) -> Bool { @tasks[handle.slot]?.pid == handle.pid }
+fn Machine.task(self, slot: Slot) -> edit Task { @tasks[slot] else panic("the slot is in use") }
+
+fn Machine.launch(edit self, launch: Launch) {
+  slot = @governor.launch(launch.program, launch.is_login, @now)
+  if launch.is_login {
+    @history.timeline.push((@now, :login(launch.program, slot)))
+  } else if slot is none {
+    @history.timeline.push((@now, :start_refused(launch.program)))
+  }
+
+  if slot is some(given) { @add_task(given, launch.program, parent: none) }
+}
+
+fn Machine.add_task(edit self, slot: Slot, program: Program, parent: Handle?) {
+  pid = @governor.processes.at(slot).pid
+  @tasks[slot] = Task { pid, program, parent, born: @now }
+  @history.tallies[program].started += 1
+  @live += 1
+  @history.peak = max(@history.peak, @live)
+  @schedule(@now + fork_time, :resume(Handle { slot, pid }))
+}
+
+// Runs a process until it has to wait, or exits.
+fn Machine.resume(edit self, handle: Handle) {
+  counters = handle.slot * @script.loop_levels
+  loop {
+    edit task = @task(handle.slot)
+    step = @script.programs[task.program].steps.get(task.next_step) else return @finish(handle.slot)
+    if step is not :fork(_) { task.next_step += 1 }
+    match step {
+      :fork(program) => return @fork(handle, program)
+      :work(shortest, longest) => {
+        span = @rng.between(shortest.micros(), longest.micros()) * 1us
+        return @schedule(@now + span, :resume(handle))
+      }
+      :wait(children_left) => if task.children > children_left {
+        task.wakes_at_children = children_left
+        return
+      }
+      :begin_loop(level, times) => @loop_counters[counters + level] = times
+      :end_loop(level, first_step) => {
+        @loop_counters[counters + level] -= 1
+        if @loop_counters[counters + level] > 0 { task.next_step = first_step }
+      }
+      :jump(target) => task.next_step = target
+    }
+  }
+}
+
+// A process stays at its fork until the fork has happened.
+fn Machine.fork(edit self, parent: Handle, program: Program) {
+  var request = @task(parent.slot).request else Request { since: @now }
+  match @governor.fork(parent.slot, program, @now) {
+    :born(slot) => {
+      @task(parent.slot).request = request
+      @close_request(parent.slot)
+      @task(parent.slot).next_step += 1
+      @task(parent.slot).children += 1
+      @schedule(@now + fork_time, :resume(parent))
+      @add_task(slot, program, parent)
+    }
+    :no_room => {
+      request.was_refused = true
+      @task(parent.slot).request = request
+      @schedule(@now + retry_time, :resume(parent))
+    }
+  }
+}
+
+// Tallies the fork that a process was asking for, if any, whether or not it happened.
+fn Machine.close_request(edit self, slot: Slot) {
+  request = @task(slot).request.take() else return
+  program = @task(slot).program
+  edit tally = @history.tallies[program]
+  tally.forks += 1
+  tally.refused += Int(request.was_refused)
+  tally.waited += @now - request.since
+}
+
+fn Machine.finish(edit self, slot: Slot) {
+  @governor.exit(slot, @now)
+  task = @remove_task(slot)
+  @history.tallies[task.program].finished += 1
+  @history.tallies[task.program].run_time += @now - task.born
+}
+
+// Wakes the parent too, if it was waiting for this.
+fn Machine.remove_task(edit self, slot: Slot) -> Task {
+  task = @tasks[slot].take() else panic("the slot is in use")
+  @live -= 1
+  if task.parent is some(handle) and @is_alive(handle) {
+    edit parent = @task(handle.slot)
+    parent.children -= 1
+    if parent.wakes_at_children == parent.children {
+      parent.wakes_at_children = none
+      @schedule(@now, :resume(handle))
+    }
+  }
+
+  task
+}

@@ -1,0 +1,49 @@
+import ./script
+
+// Takes a script with a semicolon for each line break. The tallies are in the programs' order.
+fn simulate_text(text: Str) -> History { run(script.parse(text.replace(";", "\n")), seed: 1) }
+
+test "wait holds a build to its number of jobs" {
+  history = simulate_text("""
+    at 0s start make
+    program make; repeat 2; repeat 3; wait 1; fork cc; end; end; wait; end
+    program cc; work 1s; end
+    """)
+
+  expect history.peak == 3 and history.stopped_at == 3005ms
+  expect history.tallies == [
+    Tally { started: 1, finished: 1, run_time: 3005ms, forks: 6 },
+    Tally { started: 6, finished: 6, run_time: 6006ms },
+  ]
+}
+
+test "a fork that finds the table full is tried again, and only a login gets in meanwhile" {
+  history = simulate_text("""
+    slots 3; reserve 1
+    at 0s start parent; at 500ms start child; at 600ms login child; at 700ms login child
+    program parent; fork child; fork child; end
+    program child; work 1s; end
+    """)
+
+  expect history.timeline
+    == [(500ms, :start_refused(1)), (600ms, :login(1, 0)), (700ms, :login(1, none))]
+  expect history.tallies[0].refused == 1 and history.tallies[0].waited == 1s
+  expect history.tallies[1].finished == 3
+}
+
+test "an orphan's exit doesn't wake the process that took its parent's slot" {
+  history = simulate_text("""
+    at 0s start leaver; at 100ms start waiter
+    program leaver; fork short; end
+    program waiter; fork long; wait; end
+    program short; work 1s; end
+    program long; work 5s; end
+    """)
+
+  expect history.tallies[1].run_time == 5002ms
+}
+
+test "an endless program runs until the stop" {
+  history = simulate_text("stop 1h; at 0s start idle; program idle; repeat; work 7m; end; end")
+  expect history.stopped_at == 1h and history.tallies[0] == Tally { started: 1 }
+}
