@@ -25,7 +25,7 @@ pub data Script {
   loop_levels: Size = 0,
 }
 
-pub table Problem | message: Str {
+pub table Problem | message: LogLine {
   bad_line        | "expected slots N, reserve N, stop TIME, program NAME or at TIME start|login NAME"
   bad_step        | "expected fork NAME, work TIME, wait [N], repeat [N] or end"
   bad_name        | "a name is made of letters, digits, dots, dashes and underscores"

@@ -1,0 +1,68 @@
+// Turns the history of a run into text.
+import unicode { Align }
+import ./machine { Entry, History, Tally }
+import ./script { Script }
+
+pub fn text(script: Script, history: History) -> Text {
+  sections = [heading(script, history), timeline(script, history), programs(script, history)]
+  sections.filter(section => not section.is_empty()).join("\n")
+}
+
+fn heading(script: Script, history: History) -> Text {
+  "{script.slots} slots, {script.reserved} reserved for login. "
+    + "Ran for {seconds(history.stopped_at)}, with at most {processes(history.peak)} at once.\n"
+}
+
+fn timeline(script: Script, history: History) -> Text {
+  if history.timeline.is_empty() { return "" }
+  var out = "Timeline\n"
+  for (at, entry) in history.timeline {
+    out.add("{seconds(at).pad_start(10)}  {describe(script, entry)}\n")
+  }
+
+  out
+}
+
+fn describe(script: Script, entry: Entry) -> Text {
+  match entry {
+    :login(program, slot) => {
+      outcome = match slot {
+        some(given) if given < script.reserved => "got a reserved slot"
+        some(_) => "got an ordinary slot"
+        none => "was refused, as earlier logins hold every reserved slot"
+      }
+
+      "login of {script.programs[program].name} {outcome}"
+    }
+    :start_refused(program) => "{script.programs[program].name} couldn't start: no room"
+  }
+}
+
+fn programs(script: Script, history: History) -> Text {
+  var rows: List<List<Text>> = [
+    ["program", "started", "finished", "running", "mean run", "forks", "no room", "waited"],
+  ]
+
+  for program, tally in history.tallies {
+    if tally.started > 0 { rows.push(row(script.programs[program].name, tally)) }
+  }
+
+  if rows.size == 1 { return "" }
+  unicode.format_table(rows, [Align.left] + List.filled(rows[0].size - 1, Align.right))
+}
+
+fn row(name: Str, tally: Tally) -> List<Text> {
+  [
+    name,
+    "{tally.started}",
+    "{tally.finished}",
+    "{tally.started - tally.finished}",
+    if tally.finished == 0 { "-" } else { seconds(tally.run_time / tally.finished) },
+    "{tally.forks}",
+    "{tally.refused}",
+    seconds(tally.waited),
+  ]
+}
+
+fn processes(count: Int) -> Text { count.with_noun("process", "processes") }
+fn seconds(span: Duration) -> Text { "{span.seconds()}.{(span.ms() % 1000).zero_pad(3)}s" }
