@@ -1,24 +1,56 @@
 // The part that would live in a kernel. It's told of every fork and exit, and decides each fork.
-import ./fading
+import ./fading { Reading }
 import ./lineage { Branch, Founder, Lineage, Program }
+import ./policy { Case, Findings, Shape }
 import ./process_table { Process, ProcessTable, Slot }
+
+// With `wait`, the process has to ask again at that time.
+pub type Answer = born(Slot) | wait(until: Duration) | no_room
+
+pub type Change = slowed | released | emptied
+
+// A change to a case, and the evidence at the time.
+pub data Notice {
+  change: Change,
+  case: Case,
+  founder: Founder,
+  counts: Reading,
+  live: Int,
+  room: Size,
+}
 
 pub type Governor {
   pub readonly processes: ProcessTable,
   pub readonly tree: Lineage,
-  last_pid: Int,
+  turns: List<Duration?>,  // For each slot, when the fork that it has asked for may happen.
+  cases: List<Case>,       // A case's branch is pinned with its position here.
+  pub readonly open_cases: Size = 0,
+  outbox: List<Notice>,
+  outbox_size: Size = 0,
+  last_pid: Int = 0,
+  last_case: Int = 0,
 }
-
-pub type Answer = born(Slot) | no_room
 
 // This is the only function here that allocates.
 pub fn Governor.new(slots: Size, reserved: Size, max_depth: Size = 64) -> Governor {
+  // It takes several processes to open a case. If these do run out, a suspect waits for one to
+  // close.
+  max_cases = slots / 8 + 1
+  case = Case { number: 0, branch: lineage.kernel, shape: :copying, peak: 0, last_pressed: 0s }
+  counts = Reading { births: 0, deaths: 0, copies: 0, growth: 0 }
+  founder = Founder { pid: 0, program: 0 }
+  notice = Notice { change: :slowed, case, founder, counts, live: 0, room: 0 }
   Governor {
     processes: ProcessTable(slots, reserved),
-    tree: Lineage(holders: slots, max_depth),
-    last_pid: 0,
+    tree: Lineage(holders: slots + max_cases, max_depth),
+    turns: List<Duration?>.filled(slots, none),
+    cases: List.filled(max_cases, case),
+    outbox: List.filled(max_cases, notice),
   }
 }
+
+// What the last call of `fork` or `review` changed.
+pub fn Governor.notices(self) -> [Notice] { @outbox[..@outbox_size] }
 
 // Starts a process that has no parent. Returns none if there's no slot for it.
 pub fn Governor.launch(edit self, program: Program, is_login: Bool, now: Duration) -> Slot? {
@@ -26,12 +58,48 @@ pub fn Governor.launch(edit self, program: Program, is_login: Bool, now: Duratio
 }
 
 pub fn Governor.fork(edit self, parent: Slot, program: Program, now: Duration) -> Answer {
+  @outbox_size = 0
   Process { home, is_login, .. } = @processes.at(parent)
-  :born(@create(home, program, is_login, now) else return :no_room)
+  @note_pressure(home, program, now)
+  if @find_suspect(home, now) is some((branch, shape)) { @open_case(branch, shape, now) }
+
+  case = @nearest_case(home)
+  if case is some(index) {
+    turn = @turns[parent]
+      else @cases[index].book_turn(now, policy.fork_delay(@processes.room(), @open_cases))
+    @turns[parent] = turn
+
+    // By asking again between reviews, it shows that it's still pressing, and learns of a release.
+    if turn > now { return :wait(min(turn, now + policy.review_interval / 2)) }
+  }
+
+  // Even the owner's runaway has to leave room for the owner.
+  if not @processes.has_room(is_login and case is none) { return :no_room }
+  @turns[parent] = none
+  :born(@create(home, program, is_login, now) else panic("there was room"))
 }
 
 pub fn Governor.exit(edit self, slot: Slot, now: Duration) {
+  @turns[slot] = none
   @tree.add_death(@processes.remove(slot).home, fading.tick_at(now))
+}
+
+// Call this once in each review interval, while any case is open.
+pub fn Governor.review(edit self, now: Duration) {
+  @outbox_size = 0
+
+  // Closing a case moves the last one into its place.
+  for index in reverse 0..@open_cases {
+    if @tree.at(@cases[index].branch).live == 0 {
+      @close_case(index, :emptied, now)
+      continue
+    }
+
+    found = @examine(@cases[index].branch, now)
+    verdict = @cases[index].verdict(found, now)
+    @cases[index].peak = max(@cases[index].peak, found.size)
+    if verdict is :release { @close_case(index, :released, now) }
+  }
 }
 
 fn Governor.create(
@@ -45,4 +113,105 @@ fn Governor.create(
   @last_pid += 1
   home = @tree.add_birth(parent, Founder { pid: @last_pid, program }, fading.tick_at(now))
   @processes.admit(Process { pid: @last_pid, home, is_login }) else panic("there was room")
+}
+
+// Returns the position of the case on the smallest branch around `home` that has one.
+fn Governor.nearest_case(self, home: Branch) -> u32? {
+  if @open_cases == 0 { return none }
+  var branch = home
+  while branch != lineage.kernel {
+    if @tree.at(branch).pin is some(index) { return index }
+    branch = @tree.at(branch).parent
+  }
+
+  none
+}
+
+// Tells each case around `home` if this is the kind of fork that makes it grow.
+fn Governor.note_pressure(edit self, home: Branch, program: Program, now: Duration) {
+  if @open_cases == 0 { return }
+  var branch = home
+  while branch != lineage.kernel {
+    record = @tree.at(branch)
+    if record.pin is some(index) and record.founder.program == program {
+      @cases[index].last_pressed = now
+    }
+
+    branch = record.parent
+  }
+}
+
+// Looks along a fork's ancestry for a branch that should be slowed, and isn't yet.
+//
+// Part of a self-copying family would grow back from the rest, so the smallest branch that's
+// responsible for one is that of its eldest copier. The young generations of a steady family always
+// seem to grow, so they're cleared by the counts of their elders, who may have exited.
+fn Governor.find_suspect(self, home: Branch, now: Duration) -> (Branch, Shape)? {
+  tick = fading.tick_at(now)
+  threshold = policy.threshold(:copying, @processes.room())
+  var branch = home, copier: Branch? = none
+  while branch != lineage.kernel {
+    record = @tree.at(branch)
+    if record.pin is some(index) {
+      if @cases[index].is_pressing(now) { return none }
+    } else if record.live >= threshold {
+      counts = record.counts.read(tick)
+      is_copier = counts.copies >= policy.least_copies
+      if counts.growth >= threshold {
+        if is_copier { copier = branch }
+      } else if is_copier or record.residents == 0 {
+        copier = none
+      }
+    }
+
+    branch = record.parent
+  }
+
+  (try copier, :copying)
+}
+
+fn Governor.examine(self, branch: Branch, now: Duration) -> Findings {
+  record = @tree.at(branch)
+  Findings {
+    size: record.live,
+    growth: record.counts.read(fading.tick_at(now)).growth,
+    room: @processes.room(),
+  }
+}
+
+fn Governor.open_case(edit self, branch: Branch, shape: Shape, now: Duration) {
+  if @open_cases == @cases.size { return }
+  index = @open_cases
+  @open_cases += 1
+  @last_case += 1
+  @tree.pin(branch, u32(index))
+  peak = @examine(branch, now).size
+  @cases[index] = Case { number: @last_case, branch, shape, peak, last_pressed: now }
+  @announce(:slowed, index, now)
+}
+
+fn Governor.close_case(edit self, index: Size, change: Change, now: Duration) {
+  @announce(change, index, now)
+  @tree.unpin(@cases[index].branch)
+  @open_cases -= 1
+  if index < @open_cases {
+    @cases[index] = @cases[@open_cases]
+    @tree.renumber_pin(@cases[index].branch, u32(index))
+  }
+}
+
+// No call announces a case twice, so the outbox has room.
+fn Governor.announce(edit self, change: Change, index: Size, now: Duration) {
+  case = @cases[index]
+  record = @tree.at(case.branch)
+  @outbox[@outbox_size] = Notice {
+    change,
+    case,
+    founder: record.founder,
+    counts: record.counts.read(fading.tick_at(now)),
+    live: record.live,
+    room: @processes.room(),
+  }
+
+  @outbox_size += 1
 }

@@ -110,6 +110,12 @@ pub fn Lineage.pin(edit self, pinned: Branch, number: u32) {
   }
 }
 
+pub fn Lineage.renumber_pin(edit self, pinned: Branch, number: u32) {
+  require @records[pinned].pin is not none
+
+  @records[pinned].pin = number
+}
+
 pub fn Lineage.unpin(edit self, pinned: Branch) {
   require @records[pinned].pin is not none
 

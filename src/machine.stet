@@ -1,7 +1,8 @@
 // A simulated machine, which runs a script's programs under the governor and records what happens.
 import random
-import ./governor { Governor }
-import ./lineage { Program }
+import ./governor { Governor, Notice }
+import ./lineage { Branch, Founder, Program }
+import ./policy
 import ./process_table { Slot }
 import ./script { Launch, Script }
 
@@ -16,11 +17,17 @@ pub data Tally {
   finished: Int = 0,
   run_time: Duration = 0s,  // The total of those that finished.
   forks: Int = 0,
+  delayed: Int = 0,  // How many forks the governor held back.
   refused: Int = 0,  // How many forks found the table full at least once.
   waited: Duration = 0s,
 }
 
-pub type Entry = login(Program, slot: Slot?) | start_refused(Program)
+pub data Ancestor { founder: Founder, has_exited: Bool }
+
+pub type Entry =
+  | login(Program, slot: Slot?)
+  | start_refused(Program)
+  | notice(Notice, line: List<Ancestor>)  // A case that has just opened has its line, eldest first.
 
 pub data History {
   tallies: List<Tally>,
@@ -33,7 +40,7 @@ pub data History {
 data Handle { slot: Slot, pid: Int }
 
 // A fork that has been asked for, and hasn't happened yet.
-data Request { since: Duration, was_refused: Bool = false }
+data Request { since: Duration, was_delayed: Bool = false, was_refused: Bool = false }
 
 data Task {
   pid: Int,
@@ -46,7 +53,7 @@ data Task {
   request: Request? = none,
 }
 
-type Action = resume(Handle) | launch(Launch)
+type Action = resume(Handle) | launch(Launch) | review
 
 // Events that are due together happen in the order that they were scheduled.
 data Event { at: Duration, order: Int, action: Action }
@@ -62,6 +69,7 @@ type Machine {
   history: History,
   events: Heap<Event> = Heap(),
   scheduled: Int = 0,
+  is_review_due: Bool = false,
   live: Int = 0,
   now: Duration = 0s,
 }
@@ -90,6 +98,7 @@ fn Machine.run_events(edit self) {
     match event.action {
       :resume(handle) => @resume(handle)
       :launch(launch) => @launch(launch)
+      :review => @review()
     }
   }
 
@@ -157,22 +166,51 @@ fn Machine.resume(edit self, handle: Handle) {
 
 // A process stays at its fork until the fork has happened.
 fn Machine.fork(edit self, parent: Handle, program: Program) {
+  answer = @governor.fork(parent.slot, program, @now)
+  @heed_governor()
+
   var request = @task(parent.slot).request else Request { since: @now }
-  match @governor.fork(parent.slot, program, @now) {
+  if answer is :wait(_) { request.was_delayed = true }
+  if answer is :no_room { request.was_refused = true }
+  @task(parent.slot).request = request
+
+  match answer {
     :born(slot) => {
-      @task(parent.slot).request = request
       @close_request(parent.slot)
       @task(parent.slot).next_step += 1
       @task(parent.slot).children += 1
       @schedule(@now + fork_time, :resume(parent))
       @add_task(slot, program, parent)
     }
-    :no_room => {
-      request.was_refused = true
-      @task(parent.slot).request = request
-      @schedule(@now + retry_time, :resume(parent))
-    }
+    :wait(until) => @schedule(until, :resume(parent))
+    :no_room => @schedule(@now + retry_time, :resume(parent))
   }
+}
+
+fn Machine.review(edit self) {
+  @is_review_due = false
+  @governor.review(@now)
+  @heed_governor()
+}
+
+// Records the governor's notices, and sets the timer that it needs.
+fn Machine.heed_governor(edit self) {
+  for notice in @governor.notices() {
+    line = if notice.change is :slowed { @line_of(notice.case.branch) } else { List<Ancestor>() }
+    @history.timeline.push((@now, :notice(notice, line)))
+  }
+
+  if @governor.open_cases > 0 and not @is_review_due {
+    @is_review_due = true
+    @schedule(@now + policy.review_interval, :review)
+  }
+}
+
+fn Machine.line_of(self, branch: Branch) -> List<Ancestor> {
+  if branch == lineage.kernel { return [] }
+  record = @governor.tree.at(branch)
+  @line_of(record.parent)
+    + [Ancestor { founder: record.founder, has_exited: record.residents == 0 }]
 }
 
 // Tallies the fork that a process was asking for, if any, whether or not it happened.
@@ -181,6 +219,7 @@ fn Machine.close_request(edit self, slot: Slot) {
   program = @task(slot).program
   edit tally = @history.tallies[program]
   tally.forks += 1
+  tally.delayed += Int(request.was_delayed)
   tally.refused += Int(request.was_refused)
   tally.waited += @now - request.since
 }

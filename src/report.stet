@@ -1,6 +1,9 @@
 // Turns the history of a run into text.
 import unicode { Align }
-import ./machine { Entry, History, Tally }
+import ./governor { Notice }
+import ./lineage { Founder }
+import ./machine { Ancestor, Entry, History, Tally }
+import ./policy { Shape }
 import ./script { Script }
 
 pub fn text(script: Script, history: History) -> Text {
@@ -17,7 +20,9 @@ fn timeline(script: Script, history: History) -> Text {
   if history.timeline.is_empty() { return "" }
   var out = "Timeline\n"
   for (at, entry) in history.timeline {
-    out.add("{seconds(at).pad_start(10)}  {describe(script, entry)}\n")
+    for index, line in describe(script, entry).lines() {
+      out.add("{(if index == 0 { seconds(at) } else { "" }).pad_start(10)}  {line}\n")
+    }
   }
 
   out
@@ -35,12 +40,46 @@ fn describe(script: Script, entry: Entry) -> Text {
       "login of {script.programs[program].name} {outcome}"
     }
     :start_refused(program) => "{script.programs[program].name} couldn't start: no room"
+    :notice(notice, line) => describe_notice(script, notice, line)
   }
+}
+
+fn describe_notice(script: Script, notice: Notice, line: [Ancestor]) -> Text {
+  case = notice.case
+  name = name_of(script, notice.founder)
+  delayed = "{case.delayed.with_noun("fork", "forks")} delayed"
+  match notice.change {
+    :slowed => "slowed {name}: {accusation(case.shape)}\n"
+      + "  branch: {ancestry(script, line)}\n  evidence: {evidence(notice)}"
+    :released => "released {name}: its growth has faded, with {notice.live} alive; {delayed}"
+    :emptied => "{name} is gone: {delayed}"
+  }
+}
+
+table accusation(shape: Shape) -> Str { :copying => "it's copying itself" }
+
+fn evidence(notice: Notice) -> Text {
+  counts = notice.counts
+  "{counts.births} recent births ({counts.copies} of them copies), {counts.deaths} recent deaths; "
+    + "{notice.live} alive, room for {notice.room} more"
+}
+
+fn ancestry(script: Script, line: [Ancestor]) -> Text {
+  line
+    .map(each => name_of(script, each.founder) + if each.has_exited { " (exited)" } else { "" })
+    .join(" > ")
+}
+
+fn name_of(script: Script, founder: Founder) -> Text {
+  "{script.programs[founder.program].name}[{founder.pid}]"
 }
 
 fn programs(script: Script, history: History) -> Text {
   var rows: List<List<Text>> = [
-    ["program", "started", "finished", "running", "mean run", "forks", "no room", "waited"],
+    [
+      "program", "started", "finished", "running", "mean run", "forks", "delayed", "no room",
+      "waited",
+    ],
   ]
 
   for program, tally in history.tallies {
@@ -59,6 +98,7 @@ fn row(name: Str, tally: Tally) -> List<Text> {
     "{tally.started - tally.finished}",
     if tally.finished == 0 { "-" } else { seconds(tally.run_time / tally.finished) },
     "{tally.forks}",
+    "{tally.delayed}",
     "{tally.refused}",
     seconds(tally.waited),
   ]
