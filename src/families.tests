@@ -78,3 +78,51 @@ test "a steady family is judged as a whole, even after whatever started it has e
 
   expect result.branches(:slowed).size == 1 and result.branches(:released).size == 1
 }
+
+// The shell starts the suspect between an editor and a build, so it has pid 3.
+fn run_beside_innocents(suspect: Str) -> Run {
+  run("""
+    at 0s start shell
+    program shell; fork editor; fork suspect; work 2s; fork make; wait; end
+    program suspect; {suspect}
+    """)
+}
+
+fn Run.has_spared_innocents(self) -> Bool {
+  @is_untouched(["shell", "editor", "make", "cc", "cc1"]) and @history.stopped_at < 5m
+}
+
+test "a self-copying family is ended whole, however it goes about it" {
+  result = run_beside_innocents(
+    each(
+      "fork suspect; fork suspect; end",
+      "fork suspect; fork suspect; wait; end",
+      "repeat; fork suspect; end; end",
+      "work 1s..3s; fork suspect; fork suspect; fork suspect; end",
+      "fork suspect; wait; end",
+      "fork idle; fork suspect; end; program idle; work 1h; end",
+      "fork twin; fork twin; end; program twin; fork suspect; fork suspect; end",
+    )
+  )
+
+  expect result.branches(:slowed) == ["suspect[3] copying"]
+  expect result.branches(:condemned) == ["suspect[3] copying"]
+  expect result.has_spared_innocents()
+}
+
+test "bombs that one shell starts are ended separately" {
+  result = run_beside_innocents("repeat 5; fork bomb; work 300ms; end; wait; end")
+  expect result.branches(:condemned).size == 5
+  expect result.is_untouched(["suspect"]) and result.has_spared_innocents()
+}
+
+test "a bomb is ended even if it has filled the table, which doesn't keep the owner out" {
+  result = run("slots 12; reserve 2; at 0s start bomb; at 8s login editor")
+  expect result.history.timeline.has((8s, :login(1, 0)))
+  expect result.branches(:condemned) == ["bomb[1] copying"] and result.is_untouched(["editor"])
+}
+
+test "the owner's own bomb leaves the reserve for the next login" {
+  result = run("slots 12; reserve 2; at 0s login bomb; at 8s login editor")
+  expect result.is_untouched(["editor"])
+}

@@ -4,10 +4,10 @@ import ./lineage { Branch, Founder, Lineage, Program }
 import ./policy { Case, Findings, Shape }
 import ./process_table { Process, ProcessTable, Slot }
 
-// With `wait`, the process has to ask again at that time.
-pub type Answer = born(Slot) | wait(until: Duration) | no_room
+// With `wait`, the process has to ask again at that time. Only a condemned process is denied.
+pub type Answer = born(Slot) | wait(until: Duration) | no_room | denied
 
-pub type Change = slowed | released | emptied
+pub type Change = slowed | released | condemned | emptied
 
 // A change to a case, and the evidence at the time.
 pub data Notice {
@@ -25,6 +25,8 @@ pub type Governor {
   turns: List<Duration?>,  // For each slot, when the fork that it has asked for may happen.
   cases: List<Case>,       // A case's branch is pinned with its position here.
   pub readonly open_cases: Size = 0,
+  condemned_cases: Size = 0,
+  next_to_reap: Size = 0,
   outbox: List<Notice>,
   outbox_size: Size = 0,
   last_pid: Int = 0,
@@ -49,7 +51,7 @@ pub fn Governor.new(slots: Size, reserved: Size, max_depth: Size = 64) -> Govern
   }
 }
 
-// What the last call of `fork` or `review` changed.
+// What the last call of `fork`, `review` or `reap` changed.
 pub fn Governor.notices(self) -> [Notice] { @outbox[..@outbox_size] }
 
 // Starts a process that has no parent. Returns none if there's no slot for it.
@@ -60,10 +62,15 @@ pub fn Governor.launch(edit self, program: Program, is_login: Bool, now: Duratio
 pub fn Governor.fork(edit self, parent: Slot, program: Program, now: Duration) -> Answer {
   @outbox_size = 0
   Process { home, is_login, .. } = @processes.at(parent)
+  if @condemned_case(home) is some(index) {
+    @cases[index].denied += 1
+    return :denied
+  }
+
   @note_pressure(home, program, now)
   if @find_suspect(home, now) is some((branch, shape)) { @open_case(branch, shape, now) }
 
-  case = @nearest_case(home)
+  case = @nearest_case(home, _ => true)
   if case is some(index) {
     turn = @turns[parent]
       else @cases[index].book_turn(now, policy.fork_delay(@processes.room(), @open_cases))
@@ -87,19 +94,40 @@ pub fn Governor.exit(edit self, slot: Slot, now: Duration) {
 // Call this once in each review interval, while any case is open.
 pub fn Governor.review(edit self, now: Duration) {
   @outbox_size = 0
+  @close_empty_cases(now)
 
   // Closing a case moves the last one into its place.
   for index in reverse 0..@open_cases {
-    if @tree.at(@cases[index].branch).live == 0 {
-      @close_case(index, :emptied, now)
-      continue
-    }
-
+    if @cases[index].is_condemned { continue }
     found = @examine(@cases[index].branch, now)
     verdict = @cases[index].verdict(found, now)
     @cases[index].peak = max(@cases[index].peak, found.size)
+    if verdict is :strike | :condemn { @cases[index].strikes += 1 }
+    if verdict is :condemn { @condemn(index, now) }
     if verdict is :release { @close_case(index, :released, now) }
   }
+}
+
+pub fn Governor.is_reaping(self) -> Bool { @condemned_cases > 0 }
+
+// Ends one condemned process, and returns its slot. Returns none if they're all gone.
+//
+// Each call goes on from where the last one stopped. A condemned branch gains no members, so one
+// pass over the table is enough to end it.
+pub fn Governor.reap(edit self, now: Duration) -> Slot? {
+  @outbox_size = 0
+  for _ in 0..@processes.slots.size {
+    slot = u32(@next_to_reap)
+    @next_to_reap = (@next_to_reap + 1) % @processes.slots.size
+    if @processes.slots[slot] is some(process) and @condemned_case(process.home) is some(index) {
+      @cases[index].ended += 1
+      @exit(slot, now)
+      return slot
+    }
+  }
+
+  @close_empty_cases(now)
+  none
 }
 
 fn Governor.create(
@@ -115,12 +143,16 @@ fn Governor.create(
   @processes.admit(Process { pid: @last_pid, home, is_login }) else panic("there was room")
 }
 
-// Returns the position of the case on the smallest branch around `home` that has one.
-fn Governor.nearest_case(self, home: Branch) -> u32? {
+fn Governor.condemned_case(self, home: Branch) -> u32? {
+  if @condemned_cases == 0 { none } else { @nearest_case(home, case => case.is_condemned) }
+}
+
+// Returns the position of the case on the smallest branch around `home` that has one of that kind.
+fn Governor.nearest_case(self, home: Branch, matches: fn(Case) -> Bool) -> u32? {
   if @open_cases == 0 { return none }
   var branch = home
   while branch != lineage.kernel {
-    if @tree.at(branch).pin is some(index) { return index }
+    if @tree.at(branch).pin is some(index) and matches(@cases[index]) { return index }
     branch = @tree.at(branch).parent
   }
 
@@ -190,8 +222,21 @@ fn Governor.open_case(edit self, branch: Branch, shape: Shape, now: Duration) {
   @announce(:slowed, index, now)
 }
 
+fn Governor.condemn(edit self, index: Size, now: Duration) {
+  @cases[index].is_condemned = true
+  @condemned_cases += 1
+  @announce(:condemned, index, now)
+}
+
+fn Governor.close_empty_cases(edit self, now: Duration) {
+  for index in reverse 0..@open_cases {
+    if @tree.at(@cases[index].branch).live == 0 { @close_case(index, :emptied, now) }
+  }
+}
+
 fn Governor.close_case(edit self, index: Size, change: Change, now: Duration) {
   @announce(change, index, now)
+  if @cases[index].is_condemned { @condemned_cases -= 1 }
   @tree.unpin(@cases[index].branch)
   @open_cases -= 1
   if index < @open_cases {

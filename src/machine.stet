@@ -11,11 +11,16 @@ const fork_time = 1ms
 // A process that finds the table full tries again after this long, as a shell does.
 const retry_time = 100ms
 
+// Ending processes takes time. A whole table's worth takes about this many rounds.
+const reaping_rounds = 128
+const reaping_round_time = 1ms
+
 // What became of the processes that ran one program, and of the forks that they asked for.
 pub data Tally {
   started: Int = 0,
   finished: Int = 0,
   run_time: Duration = 0s,  // The total of those that finished.
+  ended: Int = 0,
   forks: Int = 0,
   delayed: Int = 0,  // How many forks the governor held back.
   refused: Int = 0,  // How many forks found the table full at least once.
@@ -53,7 +58,7 @@ data Task {
   request: Request? = none,
 }
 
-type Action = resume(Handle) | launch(Launch) | review
+type Action = resume(Handle) | launch(Launch) | review | reap
 
 // Events that are due together happen in the order that they were scheduled.
 data Event { at: Duration, order: Int, action: Action }
@@ -70,6 +75,7 @@ type Machine {
   events: Heap<Event> = Heap(),
   scheduled: Int = 0,
   is_review_due: Bool = false,
+  is_reaping_due: Bool = false,
   live: Int = 0,
   now: Duration = 0s,
 }
@@ -99,6 +105,7 @@ fn Machine.run_events(edit self) {
       :resume(handle) => @resume(handle)
       :launch(launch) => @launch(launch)
       :review => @review()
+      :reap => @reap()
     }
   }
 
@@ -164,7 +171,7 @@ fn Machine.resume(edit self, handle: Handle) {
   }
 }
 
-// A process stays at its fork until the fork has happened.
+// A process stays at its fork until the fork has happened or been denied.
 fn Machine.fork(edit self, parent: Handle, program: Program) {
   answer = @governor.fork(parent.slot, program, @now)
   @heed_governor()
@@ -176,15 +183,32 @@ fn Machine.fork(edit self, parent: Handle, program: Program) {
 
   match answer {
     :born(slot) => {
-      @close_request(parent.slot)
-      @task(parent.slot).next_step += 1
+      @leave_fork(parent)
       @task(parent.slot).children += 1
-      @schedule(@now + fork_time, :resume(parent))
       @add_task(slot, program, parent)
     }
+    :denied => @leave_fork(parent)
     :wait(until) => @schedule(until, :resume(parent))
     :no_room => @schedule(@now + retry_time, :resume(parent))
   }
+}
+
+fn Machine.leave_fork(edit self, parent: Handle) {
+  @close_request(parent.slot)
+  @task(parent.slot).next_step += 1
+  @schedule(@now + fork_time, :resume(parent))
+}
+
+fn Machine.reap(edit self) {
+  @is_reaping_due = false
+  for _ in 0..@script.slots.ceil_div(reaping_rounds) {
+    slot = @governor.reap(@now) else break
+    @close_request(slot)
+    task = @remove_task(slot)
+    @history.tallies[task.program].ended += 1
+  }
+
+  @heed_governor()
 }
 
 fn Machine.review(edit self) {
@@ -193,7 +217,7 @@ fn Machine.review(edit self) {
   @heed_governor()
 }
 
-// Records the governor's notices, and sets the timer that it needs.
+// Records the governor's notices, and sets the timers that it needs.
 fn Machine.heed_governor(edit self) {
   for notice in @governor.notices() {
     line = if notice.change is :slowed { @line_of(notice.case.branch) } else { List<Ancestor>() }
@@ -203,6 +227,11 @@ fn Machine.heed_governor(edit self) {
   if @governor.open_cases > 0 and not @is_review_due {
     @is_review_due = true
     @schedule(@now + policy.review_interval, :review)
+  }
+
+  if @governor.is_reaping() and not @is_reaping_due {
+    @is_reaping_due = true
+    @schedule(@now + reaping_round_time, :reap)
   }
 }
 

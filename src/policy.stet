@@ -4,6 +4,9 @@ import ./lineage { Branch }
 
 pub const review_interval = 1s
 
+// A branch isn't condemned until it has grown at this many reviews.
+pub const strikes_to_condemn = 10
+
 // Less growth than this is never held against a branch, however full the table is.
 const least_growth = 8
 
@@ -15,7 +18,7 @@ pub table Shape | room_divisor: Int {
   copying       | 16
 }
 
-// A branch that's being slowed.
+// A branch that's being slowed, or has been condemned.
 pub data Case {
   number: Int,
   branch: Branch,
@@ -23,13 +26,17 @@ pub data Case {
   peak: Int,               // The greatest size that a review has seen.
   last_pressed: Duration,  // When it last asked for the kind of fork that makes it grow.
   next_turn: Duration = 0s,
+  strikes: Int = 0,
+  is_condemned: Bool = false,
   delayed: Int = 0,  // How many forks have had to wait.
+  denied: Int = 0,
+  ended: Int = 0,
 }
 
 // What a review finds in a case's branch.
 pub data Findings { size: Int, growth: Int, room: Size }
 
-pub type Verdict = keep | strike | release
+pub type Verdict = keep | strike | condemn | release
 
 pub fn threshold(shape: Shape, room: Size) -> Int { max(least_growth, room / shape.room_divisor) }
 
@@ -53,6 +60,9 @@ pub fn Case.book_turn(edit self, now: Duration, delay: Duration) -> Duration {
 // A strike is a review at which the branch has gone on growing although it's slowed. A full table
 // hides growth, so then it's enough to keep trying.
 pub fn Case.verdict(self, found: Findings, now: Duration) -> Verdict {
-  if @is_pressing(now) and (found.size > @peak or found.room == 0) { return :strike }
+  if @is_pressing(now) and (found.size > @peak or found.room == 0) {
+    return if @strikes + 1 >= strikes_to_condemn { :condemn } else { :strike }
+  }
+
   if found.growth < threshold(@shape, found.room) / 2 { :release } else { :keep }
 }

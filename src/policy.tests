@@ -20,6 +20,12 @@ test copying_verdict {
   100, 24, 800, 11s => :release
 }
 
+test "the tenth strike condemns a self-copying branch" {
+  found = Findings { size: 101, growth: 80, room: 800 }
+  expect Case { ..slowed, strikes: 8 }.verdict(found, 11s) == :strike
+  expect Case { ..slowed, strikes: 9 }.verdict(found, 11s) == :condemn
+}
+
 test "turns are spaced out, and aren't saved up" {
   var case = slowed
   expect [1s, 1s, 1s, 9s, 9s].map(now => case.book_turn(now, 1s)) == [1s, 2s, 3s, 9s, 10s]

@@ -52,6 +52,10 @@ fn describe_notice(script: Script, notice: Notice, line: [Ancestor]) -> Text {
     :slowed => "slowed {name}: {accusation(case.shape)}\n"
       + "  branch: {ancestry(script, line)}\n  evidence: {evidence(notice)}"
     :released => "released {name}: its growth has faded, with {notice.live} alive; {delayed}"
+    :condemned => "condemned {name}: it kept growing while slowed, at {case.strikes} reviews\n"
+      + "  evidence: {evidence(notice)}"
+    :emptied if case.is_condemned =>
+      "ended {name}: {processes(case.ended)} ended, {delayed} and {case.denied} denied"
     :emptied => "{name} is gone: {delayed}"
   }
 }
@@ -77,8 +81,8 @@ fn name_of(script: Script, founder: Founder) -> Text {
 fn programs(script: Script, history: History) -> Text {
   var rows: List<List<Text>> = [
     [
-      "program", "started", "finished", "running", "mean run", "forks", "delayed", "no room",
-      "waited",
+      "program", "started", "finished", "ended", "running", "mean run", "forks", "delayed",
+      "no room", "waited",
     ],
   ]
 
@@ -95,7 +99,8 @@ fn row(name: Str, tally: Tally) -> List<Text> {
     name,
     "{tally.started}",
     "{tally.finished}",
-    "{tally.started - tally.finished}",
+    "{tally.ended}",
+    "{tally.started - tally.finished - tally.ended}",
     if tally.finished == 0 { "-" } else { seconds(tally.run_time / tally.finished) },
     "{tally.forks}",
     "{tally.delayed}",
