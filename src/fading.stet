@@ -19,6 +19,10 @@ pub type Tick = distinct Int
 
 pub fn tick_at(now: Duration) -> Tick { Tick(now / (half_life / ticks_per_half_life)) }
 
+pub fn is_within_half_life(then: Tick, now: Tick) -> Bool {
+  Int(now) - Int(then) < ticks_per_half_life
+}
+
 // A copy is a birth that runs the same program as the founder of the branch that's being counted.
 pub type Counts { as_of: Tick, births: Int = 0, deaths: Int = 0, copies: Int = 0 }
 

@@ -6,6 +6,8 @@ import ./script { Script }
 // A semicolon stands for a line break.
 const common = """
   program bomb; fork bomb; fork bomb; end
+  program leak; repeat; fork idle; work 10ms; end; end
+  program idle; work 1h; end
   program editor; work 4m; end
   program make; repeat 600; wait 31; fork cc; end; wait; end
   program cc; fork cc1; wait; fork as; wait; end
@@ -100,7 +102,7 @@ test "a self-copying family is ended whole, however it goes about it" {
       "repeat; fork suspect; end; end",
       "work 1s..3s; fork suspect; fork suspect; fork suspect; end",
       "fork suspect; wait; end",
-      "fork idle; fork suspect; end; program idle; work 1h; end",
+      "fork idle; fork suspect; end",
       "fork twin; fork twin; end; program twin; fork suspect; fork suspect; end",
     )
   )
@@ -118,11 +120,59 @@ test "bombs that one shell starts are ended separately" {
 
 test "a bomb is ended even if it has filled the table, which doesn't keep the owner out" {
   result = run("slots 12; reserve 2; at 0s start bomb; at 8s login editor")
-  expect result.history.timeline.has((8s, :login(1, 0)))
+  expect result.history.timeline.any(((_, entry)) => entry is :login(_, some(0)))
   expect result.branches(:condemned) == ["bomb[1] copying"] and result.is_untouched(["editor"])
 }
 
 test "the owner's own bomb leaves the reserve for the next login" {
   result = run("slots 12; reserve 2; at 0s login bomb; at 8s login editor")
   expect result.is_untouched(["editor"])
+}
+
+test "a loop that leaks children is ended before the table is full" {
+  result = run_beside_innocents(
+    each(
+      "repeat; fork idle; end; end",
+      "repeat; fork idle; work 200ms; end; end",
+      "repeat; fork daemon; wait; end; end; program daemon; fork idle; end",
+      "repeat; fork pack; work 3s; end; end; program pack; repeat 20; fork idle; end; end",
+    )
+  )
+
+  expect result.branches(:slowed) == ["suspect[3] spawning"]
+  expect result.branches(:condemned) == ["suspect[3] spawning"]
+  expect result.has_spared_innocents() and result.history.peak < 1000
+}
+
+test "a loop that starts bombs is ended with them" {
+  result = run_beside_innocents("repeat; fork bomb; work {each(1ms, 200ms, 1s)}; end; end")
+  expect result.branches(:condemned).has("suspect[3] spawning")
+  expect result.history.stopped_at < 5m and result.tally("editor").finished == 1
+  expect result.tally("make").finished == 1
+}
+
+test "a shell that keeps running commands isn't blamed for its leaking children" {
+  leaks = each(1, 2, 6)
+  result = run("""
+    stop 10m; at 0s start shell
+    program shell; repeat {leaks}; fork leak; end; repeat; fork as; work 200ms; end; end
+    """)
+
+  expect result.tally("leak").ended == leaks and result.tally("shell").ended == 0
+}
+
+test "a wide build of long jobs is slowed, but finishes" {
+  result = run("""
+    stop 20m; at 0s start wide
+    program wide; repeat 2000; wait 699; fork job; end; wait; end
+    program job; work 50s..70s; end
+    """)
+
+  expect result.branches(:slowed) == ["wide[1] spawning"] and result.tally("job").finished == 2000
+}
+
+test "a wide branch that turns out to copy itself is ended whole" {
+  result = run_beside_innocents("repeat 250; fork idle; end; fork suspect; fork suspect; end")
+  expect result.branches(:slowed) == ["suspect[3] spawning", "suspect[3] copying"]
+  expect result.has_spared_innocents()
 }

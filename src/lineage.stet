@@ -18,6 +18,7 @@ pub data Founder { pid: Int, program: Program }
 
 pub data Record {
   founder: Founder,
+  founded: Tick,
   counts: Counts,
   parent: Branch = kernel,
   first_child: Branch? = none,
@@ -45,7 +46,8 @@ pub fn Lineage.new(holders: Size, max_depth: Size) -> Lineage {
   // most k - 1 of the group have several children, and only its top can have just one. So no more
   // records are unheld than held.
   size = 2 * holders + 1
-  blank = Record { founder: Founder { pid: 0, program: 0 }, counts: Counts(fading.tick_at(0s)) }
+  boot = fading.tick_at(0s)
+  blank = Record { founder: Founder { pid: 0, program: 0 }, founded: boot, counts: Counts(boot) }
   var lineage = Lineage { records: List.filled(size, blank), unused: Pool(size), max_depth }
   _ = lineage.unused.acquire()
   lineage.records[kernel].residents = 1
@@ -79,7 +81,14 @@ pub fn Lineage.add_birth(edit self, parent: Branch, child: Founder, now: Tick) -
   }
 
   own = @unused.acquire() else panic("there are two records for each holder")
-  @records[own] = Record { founder: child, counts: Counts(now), residents: 1, live: 1 }
+  @records[own] = Record {
+    founder: child,
+    founded: now,
+    counts: Counts(now),
+    residents: 1,
+    live: 1,
+  }
+
   @records[own].counts.add_birth(now, is_copy: false)
   @link(own, parent)
   own

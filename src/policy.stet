@@ -7,6 +7,13 @@ pub const review_interval = 1s
 // A branch isn't condemned until it has grown at this many reviews.
 pub const strikes_to_condemn = 10
 
+// A branch isn't released this soon after a strike.
+const probation = 10s
+
+// A branch that keeps growing, with this many slowed or ended branches in it, is what's starting
+// them.
+const inner_cases_to_condemn = 3
+
 // Less growth than this is never held against a branch, however full the table is.
 const least_growth = 8
 
@@ -15,7 +22,8 @@ pub const least_copies = 2
 
 // The ways in which a branch can grow. It's slowed when its growth reaches `room / room_divisor`.
 pub table Shape | room_divisor: Int {
-  copying       | 16
+  copying       | 16  // Its members start more of their own kind.
+  spawning      | 4   // Its founder starts one child after another.
 }
 
 // A branch that's being slowed, or has been condemned.
@@ -25,8 +33,10 @@ pub data Case {
   shape: Shape,
   peak: Int,               // The greatest size that a review has seen.
   last_pressed: Duration,  // When it last asked for the kind of fork that makes it grow.
-  next_turn: Duration = 0s,
+  next_turns: [Duration; 2] = [0s, 0s],
   strikes: Int = 0,
+  last_strike: Duration = 0s,
+  inner_cases_ended: Int = 0,
   is_condemned: Bool = false,
   delayed: Int = 0,  // How many forks have had to wait.
   denied: Int = 0,
@@ -34,9 +44,17 @@ pub data Case {
 }
 
 // What a review finds in a case's branch.
-pub data Findings { size: Int, growth: Int, room: Size }
+pub data Findings {
+  size: Int,  // What a runaway of this shape has ever more of: members, or its founder's children.
+  growth: Int,  // The growth that no smaller branch accounts for.
+  live: Int,
+  inner_cases: Int,
+  room: Size,
+  ordinary_slots: Size,
+}
 
-pub type Verdict = keep | strike | condemn | release
+// A strike is a review at which the branch has gone on growing although it's slowed.
+pub type Verdict = keep | strike | condemn | condemn_for_room | release
 
 pub fn threshold(shape: Shape, room: Size) -> Int { max(least_growth, room / shape.room_divisor) }
 
@@ -46,23 +64,50 @@ pub fn fork_delay(room: Size, cases: Size) -> Duration {
   if room == 0 { 1s } else { min(32s * cases / room, 1s) }
 }
 
-pub fn Case.is_pressing(self, now: Duration) -> Bool { now - @last_pressed <= review_interval }
+fn Case.is_pressing(self, now: Duration) -> Bool { now - @last_pressed <= review_interval }
 
 // Returns when a fork that's asked for now may happen. Forks go in the order that they were asked
-// for.
-pub fn Case.book_turn(edit self, now: Duration, delay: Duration) -> Duration {
-  turn = max(now, @next_turn)
-  @next_turn = turn + delay
+// for. The founder has a queue of its own, or its descendants would hide whether it's still
+// forking.
+pub fn Case.book_turn(edit self, is_founder: Bool, now: Duration, delay: Duration) -> Duration {
+  edit next_turn = @next_turns[Int(is_founder)]
+  turn = max(now, next_turn)
+  next_turn = turn + delay
   @delayed += Int(turn > now)
   turn
 }
 
-// A strike is a review at which the branch has gone on growing although it's slowed. A full table
-// hides growth, so then it's enough to keep trying.
 pub fn Case.verdict(self, found: Findings, now: Duration) -> Verdict {
-  if @is_pressing(now) and (found.size > @peak or found.room == 0) {
-    return if @strikes + 1 >= strikes_to_condemn { :condemn } else { :strike }
+  if not @is_still_growing(found, now) {
+    is_on_probation = @strikes > 0 and now - @last_strike < probation
+    return if @has_faded(found) and not is_on_probation { :release } else { :keep }
   }
 
-  if found.growth < threshold(@shape, found.room) / 2 { :release } else { :keep }
+  if @strikes + 1 < strikes_to_condemn { return :strike }
+  starts_runaways = found.inner_cases + @inner_cases_ended >= inner_cases_to_condemn
+  if @shape is :copying or starts_runaways { return :condemn }
+  if is_crowding_out_others(found) { :condemn_for_room } else { :strike }
+}
+
+fn Case.has_faded(self, found: Findings) -> Bool {
+  found.growth < threshold(@shape, found.room) / 2
+}
+
+fn Case.is_still_growing(self, found: Findings, now: Duration) -> Bool {
+  // A full table hides growth, so then it's enough to keep trying, if nobody else is to blame.
+  is_to_blame = @shape is :copying or (found.inner_cases == 0 and not @has_faded(found))
+  @is_pressing(now) and (found.size > @peak or (found.room == 0 and is_to_blame))
+}
+
+pub fn Case.add_strike(edit self, now: Duration) {
+  @strikes += 1
+  @last_strike = now
+}
+
+// A branch that neither copies itself nor starts runaways may be a large build that's about to
+// level off, so it has the benefit of the doubt for as long as the table can afford it.
+fn is_crowding_out_others(found: Findings) -> Bool {
+  Findings { live, room, ordinary_slots, .. } = found
+  (room * 8 <= ordinary_slots and live * 4 >= ordinary_slots)
+    or (room == 0 and live * 16 >= ordinary_slots)
 }

@@ -7,8 +7,17 @@ test fork_delay {
 
 const slowed = Case { number: 1, branch: 1, shape: :copying, peak: 100, last_pressed: 10s }
 
+const growing = Findings {
+  size: 101,
+  growth: 500,
+  live: 101,
+  inner_cases: 0,
+  room: 800,
+  ordinary_slots: 1600,
+}
+
 fn copying_verdict(size: Int, growth: Int, room: Size, now: Duration) -> Verdict {
-  slowed.verdict(Findings { size, growth, room }, now)
+  slowed.verdict(Findings { ..growing, size, growth, room }, now)
 }
 
 test copying_verdict {
@@ -21,13 +30,34 @@ test copying_verdict {
 }
 
 test "the tenth strike condemns a self-copying branch" {
-  found = Findings { size: 101, growth: 80, room: 800 }
-  expect Case { ..slowed, strikes: 8 }.verdict(found, 11s) == :strike
-  expect Case { ..slowed, strikes: 9 }.verdict(found, 11s) == :condemn
+  expect Case { ..slowed, strikes: 8 }.verdict(growing, 11s) == :strike
+  expect Case { ..slowed, strikes: 9 }.verdict(growing, 11s) == :condemn
+}
+
+test "a branch isn't released until ten seconds after its last strike" {
+  faded = Findings { ..growing, size: 100, growth: 0 }
+  struck = Case { ..slowed, strikes: 1, last_strike: 10s }
+  expect struck.verdict(faded, 19s) == :keep and struck.verdict(faded, 20s) == :release
+}
+
+fn tenth_spawning_verdict(live: Int, growth: Int, room: Size) -> Verdict {
+  Case { ..slowed, shape: :spawning, strikes: 9 }.verdict(
+    Findings { ..growing, live, growth, room },
+    11s,
+  )
+}
+
+test tenth_spawning_verdict {
+  400, 500, 200 => :condemn_for_room
+  400, 500, 201 => :strike
+  399, 500, 200 => :strike
+  399, 500, 1   => :strike
+  100, 500, 0   => :condemn_for_room
+  99, 500, 0    => :strike
 }
 
 test "turns are spaced out, and aren't saved up" {
   var case = slowed
-  expect [1s, 1s, 1s, 9s, 9s].map(now => case.book_turn(now, 1s)) == [1s, 2s, 3s, 9s, 10s]
-  expect case.delayed == 3
+  expect [1s, 1s, 1s, 9s, 9s].map(now => case.book_turn(false, now, 1s)) == [1s, 2s, 3s, 9s, 10s]
+  expect case.delayed == 3 and case.book_turn(is_founder: true, 9s, 1s) == 9s
 }

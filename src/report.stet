@@ -60,7 +60,10 @@ fn describe_notice(script: Script, notice: Notice, line: [Ancestor]) -> Text {
   }
 }
 
-table accusation(shape: Shape) -> Str { :copying => "it's copying itself" }
+table accusation(shape: Shape) -> Str {
+  :copying  => "it's copying itself"
+  :spawning => "it starts children faster than they finish"
+}
 
 fn evidence(notice: Notice) -> Text {
   counts = notice.counts
