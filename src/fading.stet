@@ -6,6 +6,9 @@
 const half_life = 10s
 const ticks_per_half_life = 100
 
+// One count fades this many times more slowly, so that it halves in an hour.
+const slowness = 360
+
 // A count is stored in 1,024ths, so that small ones fade smoothly too.
 const one = 1024
 
@@ -24,31 +27,41 @@ pub fn is_within_half_life(then: Tick, now: Tick) -> Bool {
 }
 
 // A copy is a birth that runs the same program as the founder of the branch that's being counted.
-pub type Counts { as_of: Tick, births: Int = 0, deaths: Int = 0, copies: Int = 0 }
+pub type Counts {
+  as_of: Tick,
+  births: Int = 0,
+  deaths: Int = 0,
+  copies: Int = 0,
+  long_growth: Int = 0,
+}
 
-// The counts at some moment, to the nearest whole process. Growth is births less deaths.
-pub data Reading { births: Int, deaths: Int, copies: Int, growth: Int }
+// The counts at some moment, to the nearest whole process. Growth is births less deaths, and long
+// growth is the same over hours.
+pub data Reading { births: Int, deaths: Int, copies: Int, growth: Int, long_growth: Int }
 
 pub fn Counts.new(now: Tick) -> Counts { Counts { as_of: now } }
 
 pub fn Counts.add_birth(edit self, now: Tick, is_copy: Bool) {
   self = @faded(now)
   @births += one
+  @long_growth += one
   if is_copy { @copies += one }
 }
 
 pub fn Counts.add_death(edit self, now: Tick) {
   self = @faded(now)
   @deaths += one
+  @long_growth -= one
 }
 
 pub fn Counts.read(self, now: Tick) -> Reading {
-  Counts { births, deaths, copies, .. } = @faded(now)
+  Counts { births, deaths, copies, long_growth, .. } = @faded(now)
   Reading {
     births: rounded(births),
     deaths: rounded(deaths),
     copies: rounded(copies),
     growth: rounded(births - deaths),
+    long_growth: rounded(long_growth),
   }
 }
 
@@ -60,6 +73,7 @@ inline fn Counts.faded(self, now: Tick) -> Counts {
     births: fade(@births, ticks),
     deaths: fade(@deaths, ticks),
     copies: fade(@copies, ticks),
+    long_growth: fade(@long_growth, Int(now) / slowness - Int(@as_of) / slowness),
   }
 }
 

@@ -13,7 +13,13 @@ test "a count halves every ten seconds, and is gone in the end" {
 test "old births don't make up for fresh deaths" {
   var counts = after_births(100)
   for _ in 0..100 { counts.add_death(tick_at(10s)) }
-  expect counts.read(tick_at(10s)) == Reading { births: 50, deaths: 100, copies: 0, growth: -50 }
+  expect counts.read(tick_at(10s))
+    == Reading { births: 50, deaths: 100, copies: 0, growth: -50, long_growth: 0 }
+}
+
+test "long growth halves every hour" {
+  expect [30s, 1h, 3h].map(now => after_births(800).read(tick_at(now)).long_growth)
+    == [800, 400, 100]
 }
 
 type Kind = birth | copy_birth | death

@@ -176,3 +176,40 @@ test "a wide branch that turns out to copy itself is ended whole" {
   expect result.branches(:slowed) == ["suspect[3] spawning", "suspect[3] copying"]
   expect result.has_spared_innocents()
 }
+
+// Each of the levels is another program, so none is seen to recur.
+fn pyramid(levels: Int, width: Int) -> Text {
+  var text = "fork level0; wait; end; program level{levels}; work 1h; end"
+  for level in 0..levels {
+    text.add("; program level{level}; repeat {width}; fork level{level + 1}; end; wait; end")
+  }
+
+  text
+}
+
+test "a family that jams the table without copying itself is ended, and its neighbors aren't" {
+  result =
+    run_beside_innocents(each(pyramid(20, 2), pyramid(5, 4), pyramid(4, 10), pyramid(2, 100)))
+  expect result.history.stopped_at < 5m
+  expect ["shell", "editor", "make"].all(name => result.tally(name).finished == 1)
+}
+
+test "a leak that's too slow to notice is ended once it has filled the table" {
+  result = run("""
+    stop 3h; at 0s start shell
+    program shell; fork drip; fork idle-long; wait; end
+    program drip; repeat; fork idle-long; work 5s; end; end
+    program idle-long; work 2h; end
+    """)
+
+  expect result.branches(:condemned) == ["drip[2] spreading"] and result.is_untouched(["shell"])
+}
+
+test "many builds that nearly fill the table between them aren't ended" {
+  result = run("""
+    stop 1h; at 0s start shell
+    program shell; repeat 15; fork make; end; wait; end
+    """)
+
+  expect result.tally("make").finished == 15 and result.branches(:condemned).is_empty()
+}

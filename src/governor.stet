@@ -1,7 +1,7 @@
 // The part that would live in a kernel. It's told of every fork and exit, and decides each fork.
 import ./fading { Reading }
 import ./lineage { Branch, Founder, Lineage, Program }
-import ./policy { Case, Findings, Shape }
+import ./policy { Case, Findings, Shape, Space }
 import ./process_table { Process, ProcessTable, Slot }
 
 // With `wait`, the process has to ask again at that time. Only a condemned process is denied.
@@ -39,7 +39,7 @@ pub fn Governor.new(slots: Size, reserved: Size, max_depth: Size = 64) -> Govern
   // close.
   max_cases = slots / 8 + 1
   case = Case { number: 0, branch: lineage.kernel, shape: :copying, peak: 0, last_pressed: 0s }
-  counts = Reading { births: 0, deaths: 0, copies: 0, growth: 0 }
+  counts = Reading { births: 0, deaths: 0, copies: 0, growth: 0, long_growth: 0 }
   founder = Founder { pid: 0, program: 0 }
   notice = Notice { change: :slowed, case, founder, counts, live: 0, room: 0 }
   Governor {
@@ -154,6 +154,10 @@ fn Governor.create(
   @processes.admit(Process { pid: @last_pid, home, is_login }) else panic("there was room")
 }
 
+fn Governor.space(self) -> Space {
+  Space { slots: @processes.ordinary_slots(), room: @processes.room() }
+}
+
 fn Governor.book_turn(edit self, index: Size, home: Branch, now: Duration) -> Duration {
   delay = policy.fork_delay(@processes.room(), @open_cases)
   @cases[index].book_turn(is_founder: home == @cases[index].branch, now, delay)
@@ -190,17 +194,23 @@ fn Governor.note_pressure(edit self, home: Branch, now: Duration) {
 }
 
 // Looks along a fork's ancestry for a branch that should be slowed, and isn't yet.
-//
+fn Governor.find_suspect(self, home: Branch, now: Duration) -> (Branch, Shape)? {
+  if @nearest_case(home, case => case.shape is :copying) is not none { return none }
+  if @find_copier(home, now) is some(branch) { return (branch, :copying) }
+  if @nearest_case(home, case => case.shape is :spreading) is not none { return none }
+  if @is_spawning(home, now) { return (home, :spawning) }
+  (try @find_spreader(home, now), :spreading)
+}
+
 // Part of a self-copying family would grow back from the rest, so the smallest branch that's
 // responsible for one is that of its eldest copier. The young generations of a steady family always
 // seem to grow, so they're cleared by the counts of their elders, who may have exited.
-fn Governor.find_suspect(self, home: Branch, now: Duration) -> (Branch, Shape)? {
+fn Governor.find_copier(self, home: Branch, now: Duration) -> Branch? {
   tick = fading.tick_at(now)
-  threshold = policy.threshold(:copying, @processes.room())
+  threshold = policy.threshold(:copying, @space())
   var branch = home, copier: Branch? = none
   while branch != lineage.kernel {
     record = @tree.at(branch)
-    if record.pin is some(index) and @cases[index].shape is :copying { return none }
     if record.live >= threshold {
       counts = record.counts.read(tick)
       is_copier = counts.copies >= policy.least_copies
@@ -214,25 +224,39 @@ fn Governor.find_suspect(self, home: Branch, now: Duration) -> (Branch, Shape)? 
     branch = record.parent
   }
 
-  if copier is some(eldest) { return (eldest, :copying) }
-  if @is_suspect(home, :spawning, now) { (home, :spawning) } else { none }
+  copier
 }
 
-fn Governor.is_suspect(self, branch: Branch, shape: Shape, now: Duration) -> Bool {
-  threshold = policy.threshold(shape, @processes.room())
+// This is the last resort, for a family that filled the table too slowly to be noticed, or before
+// any program in it had recurred.
+fn Governor.find_spreader(self, home: Branch, now: Duration) -> Branch? {
+  if @processes.room() > 0 { return none }
+  threshold = policy.threshold(:spreading, @space())
+  var branch = home
+  while branch != lineage.kernel and @tree.at(branch).pins == 0 {
+    if @tree.at(branch).counts.read(fading.tick_at(now)).long_growth >= threshold { return branch }
+    branch = @tree.at(branch).parent
+  }
+
+  none
+}
+
+fn Governor.is_spawning(self, branch: Branch, now: Duration) -> Bool {
+  threshold = policy.threshold(:spawning, @space())
   record = @tree.at(branch)
 
   // The last test visits the branch's children, so the quick ones come first.
   record.live >= threshold
     and record.pin is none
     and record.counts.read(fading.tick_at(now)).growth >= threshold
-    and @examine(branch, shape, now).growth >= threshold
+    and @examine(branch, :spawning, now).growth >= threshold
 }
 
 fn Governor.examine(self, branch: Branch, shape: Shape, now: Duration) -> Findings {
   tick = fading.tick_at(now)
   record = @tree.at(branch)
-  total = record.counts.read(tick).growth
+  counts = record.counts.read(tick)
+  total = if shape is :spreading { counts.long_growth } else { counts.growth }
   var growth = total, size = Int(record.live)
   if shape is :spawning {
     // A large or an old child answers for its own growth, as a build does to the shell that started
@@ -251,8 +275,7 @@ fn Governor.examine(self, branch: Branch, shape: Shape, now: Duration) -> Findin
     growth,
     live: record.live,
     inner_cases: record.pins - u32(record.pin is not none),
-    room: @processes.room(),
-    ordinary_slots: @processes.ordinary_slots(),
+    space: @space(),
   }
 }
 

@@ -14,7 +14,7 @@ test "a line of processes that each outlive their parent keeps its first record 
 
   expect lineage.at(last).parent == first and lineage.at(first).founder.pid == 1
   expect lineage.at(first).counts.read(boot)
-    == fading.Reading { births: 1000, deaths: 999, copies: 999, growth: 1 }
+    == fading.Reading { births: 1000, deaths: 999, copies: 999, growth: 1, long_growth: 1 }
 }
 
 test "past the greatest depth, a process shares its parent's record" {

@@ -20,11 +20,16 @@ const least_growth = 8
 // A branch is self-copying if its founder's program was born in it this often of late.
 pub const least_copies = 2
 
-// The ways in which a branch can grow. It's slowed when its growth reaches `room / room_divisor`.
-pub table Shape | room_divisor: Int {
-  copying       | 16  // Its members start more of their own kind.
-  spawning      | 4   // Its founder starts one child after another.
-}
+// The ways in which a branch can grow.
+pub type Shape =
+  | copying    // Its members start more of their own kind.
+  | spawning   // Its founder starts one child after another.
+  | spreading  // It's neither, but the table is full, and it took most of it.
+
+// The ordinary slots, and how many of them are free.
+pub data Space { slots: Size, room: Size }
+
+fn Space.is_crowded(self) -> Bool { @room * 8 <= @slots }
 
 // A branch that's being slowed, or has been condemned.
 pub data Case {
@@ -49,14 +54,20 @@ pub data Findings {
   growth: Int,  // The growth that no smaller branch accounts for.
   live: Int,
   inner_cases: Int,
-  room: Size,
-  ordinary_slots: Size,
+  space: Space,
 }
 
 // A strike is a review at which the branch has gone on growing although it's slowed.
 pub type Verdict = keep | strike | condemn | condemn_for_room | release
 
-pub fn threshold(shape: Shape, room: Size) -> Int { max(least_growth, room / shape.room_divisor) }
+// The growth at which a branch is slowed.
+pub fn threshold(shape: Shape, space: Space) -> Int {
+  max(least_growth, match shape {
+    :copying => space.room / 16
+    :spawning => space.room / 4
+    :spreading => space.slots / 2
+  })
+}
 
 // The time between a slowed branch's forks. Together the slowed branches can take a 32nd of the
 // room each second. But each gets a fork a second, or a runaway would stop giving evidence.
@@ -78,6 +89,7 @@ pub fn Case.book_turn(edit self, is_founder: Bool, now: Duration, delay: Duratio
 }
 
 pub fn Case.verdict(self, found: Findings, now: Duration) -> Verdict {
+  if @shape is :spreading and not found.space.is_crowded() { return :release }
   if not @is_still_growing(found, now) {
     is_on_probation = @strikes > 0 and now - @last_strike < probation
     return if @has_faded(found) and not is_on_probation { :release } else { :keep }
@@ -90,13 +102,17 @@ pub fn Case.verdict(self, found: Findings, now: Duration) -> Verdict {
 }
 
 fn Case.has_faded(self, found: Findings) -> Bool {
-  found.growth < threshold(@shape, found.room) / 2
+  found.growth < threshold(@shape, found.space) / 2
 }
 
 fn Case.is_still_growing(self, found: Findings, now: Duration) -> Bool {
   // A full table hides growth, so then it's enough to keep trying, if nobody else is to blame.
   is_to_blame = @shape is :copying or (found.inner_cases == 0 and not @has_faded(found))
-  @is_pressing(now) and (found.size > @peak or (found.room == 0 and is_to_blame))
+  is_stalled = found.space.room == 0 and is_to_blame
+
+  // A spreading branch may be many innocent jobs, so it's only judged for keeping the table full.
+  has_grown = found.size > @peak and @shape is not :spreading
+  @is_pressing(now) and (has_grown or is_stalled)
 }
 
 pub fn Case.add_strike(edit self, now: Duration) {
@@ -107,7 +123,6 @@ pub fn Case.add_strike(edit self, now: Duration) {
 // A branch that neither copies itself nor starts runaways may be a large build that's about to
 // level off, so it has the benefit of the doubt for as long as the table can afford it.
 fn is_crowding_out_others(found: Findings) -> Bool {
-  Findings { live, room, ordinary_slots, .. } = found
-  (room * 8 <= ordinary_slots and live * 4 >= ordinary_slots)
-    or (room == 0 and live * 16 >= ordinary_slots)
+  Findings { live, space, .. } = found
+  (space.is_crowded() and live * 4 >= space.slots) or (space.room == 0 and live * 16 >= space.slots)
 }

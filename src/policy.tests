@@ -12,12 +12,11 @@ const growing = Findings {
   growth: 500,
   live: 101,
   inner_cases: 0,
-  room: 800,
-  ordinary_slots: 1600,
+  space: Space { slots: 1600, room: 800 },
 }
 
 fn copying_verdict(size: Int, growth: Int, room: Size, now: Duration) -> Verdict {
-  slowed.verdict(Findings { ..growing, size, growth, room }, now)
+  slowed.verdict(Findings { ..growing, size, growth, space: Space { slots: 1600, room } }, now)
 }
 
 test copying_verdict {
@@ -42,7 +41,7 @@ test "a branch isn't released until ten seconds after its last strike" {
 
 fn tenth_spawning_verdict(live: Int, growth: Int, room: Size) -> Verdict {
   Case { ..slowed, shape: :spawning, strikes: 9 }.verdict(
-    Findings { ..growing, live, growth, room },
+    Findings { ..growing, live, growth, space: Space { slots: 1600, room } },
     11s,
   )
 }

@@ -61,12 +61,17 @@ fn describe_notice(script: Script, notice: Notice, line: [Ancestor]) -> Text {
 }
 
 table accusation(shape: Shape) -> Str {
-  :copying  => "it's copying itself"
-  :spawning => "it starts children faster than they finish"
+  :copying   => "it's copying itself"
+  :spawning  => "it starts children faster than they finish"
+  :spreading => "the table is full, and it took most of it"
 }
 
 fn evidence(notice: Notice) -> Text {
   counts = notice.counts
+  if notice.case.shape is :spreading {
+    return "it grew by {counts.long_growth} in the last hours; {notice.live} alive, room for {notice.room} more"
+  }
+
   "{counts.births} recent births ({counts.copies} of them copies), {counts.deaths} recent deaths; "
     + "{notice.live} alive, room for {notice.room} more"
 }
