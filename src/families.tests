@@ -19,12 +19,17 @@ data Run { script: Script, history: History }
 
 fn run(text: Str, seed: u64 = 1) -> Run {
   parsed = script.parse("{text}\n{common}".replace(";", "\n"))
-  Run { script: parsed, history: machine.run(parsed, seed) }
+  history = machine.run(parsed, seed)
+  expect history.innocent.all(tally => tally.ended == 0)
+  Run { script: parsed, history }
 }
 
-fn Run.tally(self, name: Str) -> Tally {
-  @history.tallies[@script.programs.find_where(code => code.name == name) else panic("no {name}")]
+fn Run.number(self, name: Str) -> Size {
+  @script.programs.find_where(code => code.name == name) else panic("no {name}")
 }
+
+fn Run.tally(self, name: Str) -> Tally { @history.innocent[@number(name)] }
+fn Run.guilty_tally(self, name: Str) -> Tally { @history.guilty[@number(name)] }
 
 // The founders of the branches that had such a change, in order.
 fn Run.branches(self, change: Change) -> List<Text> {
@@ -158,7 +163,7 @@ test "a shell that keeps running commands isn't blamed for its leaking children"
     program shell; repeat {leaks}; fork leak; end; repeat; fork as; work 200ms; end; end
     """)
 
-  expect result.tally("leak").ended == leaks and result.tally("shell").ended == 0
+  expect result.guilty_tally("leak").ended == leaks and result.guilty_tally("shell") == Tally {}
 }
 
 test "a wide build of long jobs is slowed, but finishes" {

@@ -35,7 +35,9 @@ pub type Entry =
   | notice(Notice, line: List<Ancestor>)  // A case that has just opened has its line, eldest first.
 
 pub data History {
-  tallies: List<Tally>,
+  // For each program, its processes that were outside every condemned branch.
+  innocent: List<Tally>,
+  guilty: List<Tally>,
   timeline: List<(Duration, Entry)> = [],
   peak: Int = 0,
   stopped_at: Duration = 0s,
@@ -50,12 +52,17 @@ data Request { since: Duration, was_delayed: Bool = false, was_refused: Bool = f
 data Task {
   pid: Int,
   program: Program,
+  is_guilty: Bool,
   parent: Handle?,
   born: Duration,
   next_step: Size = 0,
   children: Int = 0,
   wakes_at_children: Int? = none,
   request: Request? = none,
+}
+
+fn History.tally_of(self, task: Task) -> edit Tally {
+  if task.is_guilty { @guilty[task.program] } else { @innocent[task.program] }
 }
 
 type Action = resume(Handle) | launch(Launch) | review | reap
@@ -67,6 +74,7 @@ fn is_earlier(a: Event, b: Event) -> Bool { a.at < b.at or (a.at == b.at and a.o
 
 type Machine {
   script: read Script,
+  guilty_founders: Set<Int>,
   governor: Governor,
   rng: random.Rng,
   tasks: List<Task?>,
@@ -81,14 +89,31 @@ type Machine {
 }
 
 // Runs until there's nothing left to happen, or until the script's stop.
+//
+// Whether a process was innocent may not be known until long after it has gone. So if anything is
+// condemned, the run is repeated exactly, and tallied with hindsight.
 pub fn run(script: Script, seed: u64) -> History {
+  history = run_once(script, seed, Set())
+  var guilty_founders = Set<Int>()
+  for (_, entry) in history.timeline {
+    if entry is :notice(notice, _) and notice.change is :condemned {
+      guilty_founders.add(notice.founder.pid)
+    }
+  }
+
+  if guilty_founders.is_empty() { history } else { run_once(script, seed, guilty_founders) }
+}
+
+fn run_once(script: Script, seed: u64, take guilty_founders: Set<Int>) -> History {
+  tallies = List.filled(script.programs.size, Tally {})
   var machine = Machine {
     script,
+    guilty_founders,
     governor: Governor(script.slots, script.reserved),
     rng: random.new(seed),
     tasks: List<Task?>.filled(script.slots, none),
     loop_counters: List.filled(script.slots * script.loop_levels, 0),
-    history: History { tallies: List.filled(script.programs.size, Tally {}) },
+    history: History { innocent: tallies, guilty: tallies },
   }
 
   for launch in script.launches { machine.schedule(launch.at, :launch(launch)) }
@@ -137,8 +162,10 @@ fn Machine.launch(edit self, launch: Launch) {
 
 fn Machine.add_task(edit self, slot: Slot, program: Program, parent: Handle?) {
   pid = @governor.processes.at(slot).pid
-  @tasks[slot] = Task { pid, program, parent, born: @now }
-  @history.tallies[program].started += 1
+  is_guilty = @guilty_founders.has(pid) or (parent is some(handle) and @task(handle.slot).is_guilty)
+  task = Task { pid, program, is_guilty, parent, born: @now }
+  @tasks[slot] = task
+  @history.tally_of(task).started += 1
   @live += 1
   @history.peak = max(@history.peak, @live)
   @schedule(@now + fork_time, :resume(Handle { slot, pid }))
@@ -205,7 +232,7 @@ fn Machine.reap(edit self) {
     slot = @governor.reap(@now) else break
     @close_request(slot)
     task = @remove_task(slot)
-    @history.tallies[task.program].ended += 1
+    @history.tally_of(task).ended += 1
   }
 
   @heed_governor()
@@ -245,8 +272,7 @@ fn Machine.line_of(self, branch: Branch) -> List<Ancestor> {
 // Tallies the fork that a process was asking for, if any, whether or not it happened.
 fn Machine.close_request(edit self, slot: Slot) {
   request = @task(slot).request.take() else return
-  program = @task(slot).program
-  edit tally = @history.tallies[program]
+  edit tally = @history.tally_of(@tasks[slot] else panic("it had a request"))
   tally.forks += 1
   tally.delayed += Int(request.was_delayed)
   tally.refused += Int(request.was_refused)
@@ -256,8 +282,9 @@ fn Machine.close_request(edit self, slot: Slot) {
 fn Machine.finish(edit self, slot: Slot) {
   @governor.exit(slot, @now)
   task = @remove_task(slot)
-  @history.tallies[task.program].finished += 1
-  @history.tallies[task.program].run_time += @now - task.born
+  edit tally = @history.tally_of(task)
+  tally.finished += 1
+  tally.run_time += @now - task.born
 }
 
 // Wakes the parent too, if it was waiting for this.

@@ -11,7 +11,7 @@ test "wait holds a build to its number of jobs" {
     """)
 
   expect history.peak == 3 and history.stopped_at == 3005ms
-  expect history.tallies == [
+  expect history.innocent == [
     Tally { started: 1, finished: 1, run_time: 3005ms, forks: 6 },
     Tally { started: 6, finished: 6, run_time: 6006ms },
   ]
@@ -27,8 +27,8 @@ test "a fork that finds the table full is tried again, and only a login gets in 
 
   expect history.timeline
     == [(500ms, :start_refused(1)), (600ms, :login(1, 0)), (700ms, :login(1, none))]
-  expect history.tallies[0].refused == 1 and history.tallies[0].waited == 1s
-  expect history.tallies[1].finished == 3
+  expect history.innocent[0].refused == 1 and history.innocent[0].waited == 1s
+  expect history.innocent[1].finished == 3
 }
 
 test "an orphan's exit doesn't wake the process that took its parent's slot" {
@@ -40,10 +40,21 @@ test "an orphan's exit doesn't wake the process that took its parent's slot" {
     program long; work 5s; end
     """)
 
-  expect history.tallies[1].run_time == 5002ms
+  expect history.innocent[1].run_time == 5002ms
 }
 
 test "an endless program runs until the stop" {
   history = simulate_text("stop 1h; at 0s start idle; program idle; repeat; work 7m; end; end")
-  expect history.stopped_at == 1h and history.tallies[0] == Tally { started: 1 }
+  expect history.stopped_at == 1h and history.innocent[0] == Tally { started: 1 }
+}
+
+test "a program's processes are tallied apart, by whether their branch was ever condemned" {
+  history = simulate_text("""
+    at 0s start job; at 0s start bomb
+    program job; work 1s; end
+    program bomb; fork job; fork bomb; fork bomb; end
+    """)
+
+  expect history.innocent == [Tally { started: 1, finished: 1, run_time: 1001ms }, Tally {}]
+  expect history.guilty[0].finished > 0 and history.guilty[1].ended > 0
 }

@@ -32,6 +32,7 @@ test "the report on a build that doesn't fit" with scenarios {
         1.000s  make couldn't start: no room
         1.000s  login of cc got a reserved slot
 
+    Innocent work
     program  started  finished  ended  running  mean run  forks  delayed  no room  waited
     make           1         1      0        0    4.004s      3        0        1  2.000s
     cc             4         4      0        0    2.001s      0        0        0  0.000s

@@ -7,7 +7,12 @@ import ./policy { Shape }
 import ./script { Script }
 
 pub fn text(script: Script, history: History) -> Text {
-  sections = [heading(script, history), timeline(script, history), programs(script, history)]
+  sections = [
+    heading(script, history),
+    timeline(script, history),
+    programs("Innocent work", script, history.innocent),
+    programs("In condemned branches", script, history.guilty),
+  ]
   sections.filter(section => not section.is_empty()).join("\n")
 }
 
@@ -86,7 +91,7 @@ fn name_of(script: Script, founder: Founder) -> Text {
   "{script.programs[founder.program].name}[{founder.pid}]"
 }
 
-fn programs(script: Script, history: History) -> Text {
+fn programs(title: Str, script: Script, tallies: [Tally]) -> Text {
   var rows: List<List<Text>> = [
     [
       "program", "started", "finished", "ended", "running", "mean run", "forks", "delayed",
@@ -94,12 +99,13 @@ fn programs(script: Script, history: History) -> Text {
     ],
   ]
 
-  for program, tally in history.tallies {
+  for program, tally in tallies {
     if tally.started > 0 { rows.push(row(script.programs[program].name, tally)) }
   }
 
   if rows.size == 1 { return "" }
-  unicode.format_table(rows, [Align.left] + List.filled(rows[0].size - 1, Align.right))
+  "{title}\n"
+    + unicode.format_table(rows, [Align.left] + List.filled(rows[0].size - 1, Align.right))
 }
 
 fn row(name: Str, tally: Tally) -> List<Text> {
