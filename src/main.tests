@@ -54,3 +54,56 @@ test "each way to fail has its exit code" with scenarios {
     expect run_command("").exit_code == 2
   })
 }
+
+const bomb_demo: [u8] = embed "../demo/bomb.forks"
+const leak_demo: [u8] = embed "../demo/leak.forks"
+const full_demo: [u8] = embed "../demo/full.forks"
+
+fn report_on(demo: [u8], options: Str = "") -> Text {
+  run_command("{options} -", input: demo.utf8_lossy()).stdout
+}
+
+test "the report on a bomb gives the branch, the evidence and the effect on innocent work"
+    with scenarios {
+  expected = """
+    1024 slots, 8 reserved for login. Ran for 60.002s, with at most 255 processes at once.
+
+    Timeline
+        3.011s  slowed oops[212]: it's copying itself
+                  branch: shell[1] > oops[212] (exited)
+                  evidence: 74 recent births (73 of them copies), 17 recent deaths; 57 alive, room for 924 more
+        6.000s  login of rescue got an ordinary slot
+       13.011s  condemned oops[212]: it kept growing while slowed, at 10 reviews
+                  evidence: 237 recent births (236 of them copies), 91 recent deaths; 219 alive, room for 762 more
+       13.038s  ended oops[212]: 215 processes ended, 498 forks delayed and 8 denied
+
+    Innocent work
+    program  started  finished  ended  running  mean run  forks  delayed  no room  waited
+    shell          1         1      0        0   60.002s      3        0        0  0.000s
+    make           1         1      0        0   24.102s   1500        0        0  0.000s
+    cc          1500      1500      0        0    0.503s      0        0        0  0.000s
+    editor         1         1      0        0   60.001s      0        0        0  0.000s
+    rescue         1         1      0        0    5.001s      0        0        0  0.000s
+
+    In condemned branches
+    program  started  finished  ended  running  mean run  forks  delayed  no room     waited
+    oops         354       139    215        0    3.427s    576      498        0  1347.677s
+
+    """
+
+  with_tool(() => {
+    expect report_on(bomb_demo) == expected
+    expect report_on(bomb_demo, "--seed 2") != expected
+  })
+}
+
+test "the other demos do what their comments say" with scenarios {
+  with_tool(() => {
+    leak = report_on(leak_demo)
+    expect leak.contains("ended watchdog[1]") and leak.contains("released make[2]")
+    expect not leak.contains("condemned make")
+
+    full = report_on(full_demo)
+    expect full.contains("backup couldn't start") and full.contains("rescue got a reserved slot")
+  })
+}

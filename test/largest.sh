@@ -1,0 +1,30 @@
+#!/bin/sh
+# Runs large tables through the built program, $PROGRAM.
+set -eu
+
+expect_text() {
+  grep -qF -- "$1" out || { echo "expected '$1', but got: $(cat out)"; exit 1; }
+}
+
+# The largest table, nearly filled by one chain of ancestors. A fork's cost mustn't grow with it.
+"$PROGRAM" - > out <<END
+slots 4194304
+stop 2h
+at 0s start chain
+program chain
+  fork chain
+  wait
+end
+END
+expect_text 'ended chain[1]'
+
+# Tens of thousands of processes wait for their turns at once.
+"$PROGRAM" - > out <<END
+slots 262144
+at 0s start bomb
+program bomb
+  fork bomb
+  fork bomb
+end
+END
+expect_text 'ended bomb[1]'
