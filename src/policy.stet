@@ -89,6 +89,30 @@ pub fn Case.book_turn(edit self, is_founder: Bool, now: Duration, delay: Duratio
 }
 
 pub fn Case.verdict(self, found: Findings, now: Duration) -> Verdict {
+  spec is_condemning = result is :condemn | :condemn_for_room
+
+  // A branch has nine warnings, and is spared if it has stopped forking, or if it has stopped
+  // growing and the table isn't full.
+  claim if is_condemning {
+    @strikes >= 9 and now - @last_pressed <= 1s and (found.size > @peak or found.space.room == 0)
+  }
+
+  // A build, which neither copies itself nor starts runaways, is safe while over an eighth of the
+  // table is free.
+  claim if @shape is not :copying
+      and found.inner_cases + @inner_cases_ended < 3
+      and found.space.room * 8 > found.space.slots {
+    not is_condemning
+  }
+
+  // A self-copying branch that's still growing gets no more than that.
+  claim if @shape is :copying
+      and @strikes >= 9
+      and now - @last_pressed <= 1s
+      and found.size > @peak {
+    result is :condemn
+  }
+
   if @shape is :spreading and not found.space.is_crowded() { return :release }
   if not @is_still_growing(found, now) {
     is_on_probation = @strikes > 0 and now - @last_strike < probation
