@@ -58,3 +58,32 @@ test "a program's processes are tallied apart, by whether their branch was ever 
   expect history.innocent == [Tally { started: 1, finished: 1, run_time: 1001ms }, Tally {}]
   expect history.guilty[0].finished > 0 and history.guilty[1].ended > 0
 }
+
+type Name = a | b | c | d
+
+table Line   | text: Str {
+  once       | "fork NAME"
+  many       | "repeat 12; fork NAME; end"
+  endlessly  | "repeat; fork NAME; work 200ms; end"
+  short_work | "work 100ms..500ms"
+  long_work  | "work 1m"
+  wait       | "wait"
+}
+
+test "whatever the programs do, the owner gets in and no innocent is ended" (
+  lines: List<(Name, Line, Name)>,
+) {
+  var text = "slots 50; reserve 1; stop 25s; at 0s start a; at 1s start b; at 9s login owner"
+  for name in Name.all {
+    text.add("; program {name}; work 100ms")
+    for (program, line, child) in lines {
+      if program == name { text.add("; {line.text.replace("NAME", child.name)}") }
+    }
+
+    text.add("; end")
+  }
+
+  history = simulate_text("{text}; program owner; work 1s; end")
+  expect history.innocent[4].finished == 1
+  expect history.innocent.all(tally => tally.ended == 0)
+}
