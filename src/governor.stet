@@ -30,7 +30,6 @@ pub type Governor {
   outbox: List<Notice>,
   outbox_size: Size = 0,
   last_pid: Int = 0,
-  last_case: Int = 0,
 }
 
 // This is the only function here that allocates.
@@ -38,7 +37,7 @@ pub fn Governor.new(slots: Size, reserved: Size, max_depth: Size = 64) -> Govern
   // It takes several processes to open a case. If these do run out, a suspect waits for one to
   // close.
   max_cases = slots / 8 + 1
-  case = Case { number: 0, branch: lineage.kernel, shape: :copying, peak: 0, last_pressed: 0s }
+  case = Case { branch: lineage.kernel, shape: :copying, peak: 0, last_pressed: 0s }
   counts = Reading { births: 0, deaths: 0, copies: 0, growth: 0, long_growth: 0 }
   founder = Founder { pid: 0, program: 0 }
   notice = Notice { change: :slowed, case, founder, counts, live: 0, room: 0 }
@@ -324,9 +323,8 @@ fn Governor.open_case(edit self, branch: Branch, shape: Shape, now: Duration) {
     u32(@open_cases - 1)
   }
 
-  @last_case += 1
   peak = @examine(branch, shape, now).size
-  @cases[index] = Case { number: @last_case, branch, shape, peak, last_pressed: now }
+  @cases[index] = Case { branch, shape, peak, last_pressed: now }
   @announce(:slowed, index, now)
 }
 

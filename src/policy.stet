@@ -33,7 +33,6 @@ fn Space.is_crowded(self) -> Bool { @room * 8 <= @slots }
 
 // A branch that's being slowed, or has been condemned.
 pub data Case {
-  number: Int,
   branch: Branch,
   shape: Shape,
   peak: Int,               // The greatest size that a review has seen.
@@ -69,8 +68,9 @@ pub fn threshold(shape: Shape, space: Space) -> Int {
   })
 }
 
-// The time between a slowed branch's forks. Together the slowed branches can take a 32nd of the
-// room each second. But each gets a fork a second, or a runaway would stop giving evidence.
+// The time between the forks in one of a slowed branch's queues. The slowed branches share a pace
+// of a 32nd of the room each second. But each gets a fork a second, or a runaway would stop giving
+// evidence.
 pub fn fork_delay(room: Size, cases: Size) -> Duration {
   if room == 0 { 1s } else { min(32s * cases / room, 1s) }
 }
@@ -105,7 +105,7 @@ pub fn Case.verdict(self, found: Findings, now: Duration) -> Verdict {
     not is_condemning
   }
 
-  // A self-copying branch that's still growing gets no more than that.
+  // A self-copying branch that grows again after nine warnings is always condemned.
   claim if @shape is :copying
       and @strikes >= 9
       and now - @last_pressed <= 1s

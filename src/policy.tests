@@ -5,7 +5,7 @@ test fork_delay {
   0, 1    => 1s
 }
 
-const slowed = Case { number: 1, branch: 1, shape: :copying, peak: 100, last_pressed: 10s }
+const slowed = Case { branch: 1, shape: :copying, peak: 100, last_pressed: 10s }
 
 const growing = Findings {
   size: 101,
