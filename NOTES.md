@@ -1,7 +1,9 @@
 # Notes
 
 ## Open questions
-- **Do the children of the owner's login count as part of it?** SPEC.md doesn't say. Here they do, since a login that can't run a command is no use. They're still governed like any others.
+- **Do the children of the owner's login count as part of it?** SPEC.md doesn't say. Here they do, since a login that can't run a command is no use. They're still governed like any others, and while they're slowed they can't take reserved slots.
+- **May a build ever be ended?** By its births and deaths, a build that's too wide for the table looks just like a leak. Here it's ended under the same conditions, which README.md gives.
+- **What is a copy?** Here it's a descendant that runs the same program. A script has no conditions, so a program that recurs does so forever. A real kernel would need more than a name to tell a recursive make from a bomb.
 
 ## What must always hold
 1. I can always log in: ordinary processes never take a slot that's reserved for my login.
@@ -10,3 +12,19 @@
 4. Nothing outside a condemned branch is ended.
 5. My build isn't ended just for being busy, and a runaway is slowed before it's ended.
 6. The governor works when memory has run out: it allocates nothing after it starts, and never runs out of records.
+
+## Other rules
+- A fork takes 1 ms, and so does a new process's start. An exit frees its slot at once, so there are no zombies.
+- A fork that finds the table full is tried again every 100 ms. A `start` or a `login` is tried once.
+- A process whose fork is denied goes on to its next step, so some of a condemned branch may finish before they're ended.
+- A login takes an ordinary slot if there is one.
+- Growth of under 8 processes is never held against a branch.
+- If many small or very slow families fill the table between them, nobody is blamed. The reserve still lets the owner in.
+- The slowed branches share a pace of a 32nd of the room each second, with at least one fork a second each. A branch's founder has a second queue, at the same pace.
+- Strikes needn't be consecutive. A branch isn't released within 10 s of one, except that a branch slowed for a full table is released as soon as over an eighth is free.
+- At most one branch is condemned to make room at each review: the largest.
+- At most one branch for every 8 slots, and one more, can be slowed at once.
+- A process that's over 64 branches deep founds no branch, and is judged with its parent's.
+- A branch's line in the report may skip ancestors that have exited.
+- In the report, a process is innocent if no branch that it was in was ever condemned.
+- A loop has to contain a `fork` or some `work`.
