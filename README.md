@@ -52,12 +52,12 @@ Every process founds a branch, which holds all its descendants. Each branch coun
 
 A slowed branch's forks wait their turn, at a pace that drops with the room. It's reviewed every second, and gets a strike if it has grown anyway, or is still forking at a full table. It's released once its growth has faded. A condemned branch's forks are denied while its processes are ended.
 
-A fork looks at no more than 64 ancestors. The table takes about 330 bytes a slot. A build of four million forks is simulated in under two seconds, and a bomb on the largest table in about half a minute.
+A fork looks at no more than 64 ancestors. A run takes about 330 bytes a slot. A build of four million forks is simulated in under two seconds, and a bomb on the largest table in about half a minute.
 
 ## What's proved
 
 - Only the owner's login and its descendants ever hold a reserved slot. A login is refused only if they hold all of them.
-- No slot or record is handed out while it's in use.
+- A new process never takes another's slot.
 - A process that the governor finds to be in a condemned branch gets no child, and the governor ends no other process. That it finds the right ones is only tested.
 - The rule for a review never condemns before the tenth strike. While over an eighth of the table is free, it never condemns a branch that wasn't slowed for copying itself, unless three branches in it are slowed or were ended. The evidence that's given to that rule is only tested.
 - The governor allocates no memory after it's created.
