@@ -218,3 +218,17 @@ test "many builds that nearly fill the table between them aren't ended" {
 
   expect result.tally("make").finished == 15 and result.branches(:condemned).is_empty()
 }
+
+test "a busy shell and its editor outlive a slow runaway that fills the table" {
+  runaway = each("repeat; fork daemon; work 5s; end; end", "work 5s; fork drip; wait; end")
+  result = run("""
+    slots {each(64, 1024)}; stop 2h; at 0s start shell
+    program shell; fork daemon; fork drip; repeat; fork as; work 7s; end; end
+    program drip; {runaway}
+    program daemon; work 24h; end
+    """)
+
+  [condemned] = result.branches(:condemned) else panic("one branch is condemned")
+  expect condemned.starts_with("drip[") and result.branches(:slowed) == [condemned]
+  expect result.tally("shell").started == 1 and result.tally("daemon").started == 1
+}

@@ -107,3 +107,112 @@ test "the other demos do what their comments say" with scenarios {
     expect full.contains("backup couldn't start") and full.contains("rescue got a reserved slot")
   })
 }
+
+// A semicolon in the script stands for a line break.
+fn expect_report(script: Str, expected: Str) {
+  with_tool(() => {
+    expect run_command("-", input: script.replace(";", "\n")) == CommandResult { stdout: expected }
+  })
+}
+
+test "a slow leak is ended, and the busy shell that started it isn't" with scenarios {
+  script = """
+    slots 64; at 0s start shell
+    program shell; fork editor; fork drip; repeat; fork ls; work 1s; end; end
+    program drip; repeat; fork idle; work 5s; end; end
+    program ls; work 10ms; end
+    program editor; work 24h; end
+    program idle; work 24h; end
+    """
+
+  expected = """
+    64 slots, 8 reserved for login. Ran for 300.000s, with at most 56 processes at once.
+
+    Timeline
+      265.056s  slowed drip[3]: the table is full, and it took most of it
+                  branch: shell[1] > drip[3]
+                  evidence: it grew by 53 in the last hours; 54 alive, room for 0 more
+      275.056s  condemned drip[3]: it kept growing while slowed, at 10 reviews
+                  evidence: it grew by 53 in the last hours; 54 alive, room for 0 more
+      275.111s  ended drip[3]: 54 processes ended, 0 forks delayed and 1 denied
+
+    Innocent work
+    program  started  finished  ended  running  mean run  forks  delayed  no room   waited
+    shell          1         0      0        1         -    287        0        1  14.800s
+    ls           285       285      0        0    0.011s      0        0        0   0.000s
+    editor         1         0      0        1         -      0        0        0   0.000s
+
+    In condemned branches
+    program  started  finished  ended  running  mean run  forks  delayed  no room   waited
+    drip           1         0      1        0         -     54        0        1  10.000s
+    idle          53         0     53        0         -      0        0        0   0.000s
+
+    """
+
+  expect_report(script, expected)
+}
+
+test "nobody is blamed for a table that was filled by a leak that has stopped" with scenarios {
+  script = """
+    slots 64; stop 2h; at 0s start shell
+    program shell; fork editor; fork drip; repeat; fork ls; work 1s; end; end
+    program drip; repeat 52; fork idle; work 5s; end; work 500ms; fork idle; wait; end
+    program ls; work 10ms; end
+    program editor; work 24h; end
+    program idle; work 24h; end
+    """
+
+  expected = """
+    64 slots, 8 reserved for login. Ran for 7200.000s, with at most 56 processes at once.
+
+    Innocent work
+    program  started  finished  ended  running  mean run  forks  delayed  no room     waited
+    shell          1         0      0        1         -    264        0        1  6938.736s
+    drip           1         0      0        1         -     53        0        0     0.000s
+    ls           261       261      0        0    0.011s      0        0        0     0.000s
+    editor         1         0      0        1         -      0        0        0     0.000s
+    idle          53         0      0       53         -      0        0        0     0.000s
+
+    """
+
+  expect_report(script, expected)
+}
+
+test "a busy process further up isn't blamed for a slow leak" with scenarios {
+  script = """
+    slots 64; at 0s start init
+    program init; fork shell; repeat; fork ls; work 3s; end; end
+    program shell; fork editor; fork drip; wait; end
+    program drip; repeat; fork idle; work 5s; end; end
+    program ls; work 10ms; end
+    program editor; work 24h; end
+    program idle; work 24h; end
+    """
+
+  expected = """
+    64 slots, 8 reserved for login. Ran for 300.000s, with at most 56 processes at once.
+
+    Timeline
+      260.056s  slowed drip[5]: the table is full, and it took most of it
+                  branch: init[1] > shell[2] > drip[5]
+                  evidence: it grew by 52 in the last hours; 53 alive, room for 0 more
+      270.056s  condemned drip[5]: it kept growing while slowed, at 10 reviews
+                  evidence: it grew by 52 in the last hours; 53 alive, room for 0 more
+      270.110s  ended drip[5]: 53 processes ended, 0 forks delayed and 1 denied
+
+    Innocent work
+    program  started  finished  ended  running  mean run  forks  delayed  no room   waited
+    init           1         0      0        1         -     96        0        1  15.000s
+    shell          1         0      0        1         -      2        0        0   0.000s
+    ls            95        95      0        0    0.011s      0        0        0   0.000s
+    editor         1         0      0        1         -      0        0        0   0.000s
+
+    In condemned branches
+    program  started  finished  ended  running  mean run  forks  delayed  no room   waited
+    drip           1         0      1        0         -     53        0        1  10.000s
+    idle          52         0     52        0         -      0        0        0   0.000s
+
+    """
+
+  expect_report(script, expected)
+}
