@@ -1,29 +1,57 @@
 // Drives the governor at random, beside a model that remembers everyone's whole ancestry.
 import random
 
-const slots = 40
-const reserved = 3
-
 // A line is the pids of a process and all of its ancestors.
 data Person { line: List<Int>, program: Program, is_login: Bool }
 
+// A birth is a change of 1 to each branch in its line, and a death is a change of -1.
+data Event { at: Duration, line: List<Int>, change: Int }
+
 type World {
+  slots: Size,
+  reserved: Size,
   governor: Governor,
   rng: random.Rng,
   people: Map<Slot, Person> = Map(),
+  events: List<Event> = [],
+  too_deep: Set<Int> = Set(),             // The processes that founded no branch.
   slowed_at: Map<Int, Duration> = Map(),  // By the founder's pid.
   condemned: Set<Int> = Set(),
   now: Duration = 0s,
   denied: Int = 0,
   ended: Int = 0,
+  blamed_for_table: Int = 0,
+}
+
+fn World.new(slots: Size, reserved: Size, max_depth: Size, seed: u64) -> World {
+  World { slots, reserved, governor: Governor(slots, reserved, max_depth), rng: random.new(seed) }
+}
+
+fn World.ordinary_slots(self) -> Int { @slots - @reserved }
+
+fn World.is_full(self) -> Bool {
+  @people.count((slot, _) => slot >= @reserved) == @ordinary_slots()
 }
 
 fn World.is_condemned(self, person: Person) -> Bool { person.line.any(pid => @condemned.has(pid)) }
 
 fn World.add(edit self, slot: Slot, ancestors: [Int], program: Program, is_login: Bool) {
   expect not @people.has(slot)
-  expect is_login or slot >= reserved
-  @people[slot] = Person { line: ancestors + [@governor.processes.at(slot).pid], program, is_login }
+  expect is_login or slot >= @reserved
+  Process { pid, home, .. } = @governor.processes.at(slot)
+  if @governor.tree.at(home).founder.pid != pid { @too_deep.add(pid) }
+  @people[slot] = Person { line: ancestors + [pid], program, is_login }
+  @events.push(Event { at: @now, line: ancestors + [pid], change: 1 })
+}
+
+fn World.remove(edit self, slot: Slot) {
+  person = @people.swap_remove(slot) else panic("the slot is in use")
+  @events.push(Event { at: @now, line: person.line, change: -1 })
+}
+
+fn World.exit(edit self, slot: Slot) {
+  @governor.exit(slot, @now)
+  @remove(slot)
 }
 
 fn World.launch(edit self, is_login: Bool) {
@@ -31,9 +59,9 @@ fn World.launch(edit self, is_login: Bool) {
   if @governor.launch(program, is_login, @now) is some(slot) {
     @add(slot, [], program, is_login)
   } else if is_login {
-    expect @people.count((_, person) => person.is_login) >= reserved
+    expect @people.count((_, person) => person.is_login) >= @reserved
   } else {
-    expect @people.size >= slots - reserved
+    expect @people.size >= @ordinary_slots()
   }
 }
 
@@ -41,20 +69,71 @@ fn World.fork(edit self, slot: Slot) {
   parent = copy @people[slot]
   program = if @rng.below(2) == 0 { parent.program } else { u32(@rng.below(6)) }
   answer = @governor.fork(slot, program, @now)
+  @check_blame_for_table(parent)
   @read_notices()
   expect (answer is :denied) == @is_condemned(parent)
   match answer {
     :born(child) => @add(child, parent.line, program, parent.is_login)
     :wait(until) => expect until > @now and parent.line.any(pid => @slowed_at.has(pid))
-    :no_room => expect @people.size >= slots - reserved
+    :no_room => expect @people.size >= @ordinary_slots()
     :denied => @denied += 1
+  }
+}
+
+// The founders of the branches that hold half of the ordinary slots, and have no other that does
+// inside them.
+fn World.smallest_holders_of_half(self) -> List<Int> {
+  var held = Map<Int, Int>()
+  for slot, person in @people {
+    for pid in person.line {
+      if slot >= @reserved and not @too_deep.has(pid) { held.increment(pid) }
+    }
+  }
+
+  holders = held.keys().filter(pid => held[pid] * 2 >= @ordinary_slots())
+
+  // A descendant has a higher pid.
+  holders.filter(outer => not holders.any(inner => {
+    inner > outer and @people.any((_, person) => person.line.has(outer) and person.line.has(inner))
+  }))
+}
+
+// A branch's births less its deaths, each of which counts half as much for every hour of its age.
+fn World.long_growth(self, founder: Int) -> F64 {
+  @events
+    .filter(event => event.line.has(founder))
+    .sum(event => F64(event.change) * F64(0.5).pow((@now - event.at).float_seconds() / 3600.0))
+}
+
+// Whether a branch in the line grew by 8 in the last hours, and it or one around it took half of
+// the table. `error` is added to each growth, since the governor's counts are rounded.
+fn World.has_taken_half(self, line: [Int], founder: Int, error: F64) -> Bool {
+  half = F64(@ordinary_slots() / 2)
+  @long_growth(founder) + error >= 8.0
+    and line.any(pid => pid <= founder and @long_growth(pid) + error >= max(half, 8.0))
+}
+
+// Checks who was slowed for a full table at the fork that was just asked for, or that nobody had
+// to be.
+fn World.check_blame_for_table(edit self, asker: Person) {
+  if @governor.notices() is [notice] {
+    if notice.case.shape is not :spreading { return }
+    blamed = notice.founder.pid
+    expect @is_full() and asker.line.has(blamed)
+    expect @smallest_holders_of_half().has(blamed)
+    expect @has_taken_half(asker.line, blamed, error: 1.0)
+    @blamed_for_table += 1
+  } else if @slowed_at.is_empty() and @is_full() {
+    for holder in @smallest_holders_of_half() {
+      expect not (asker.line.has(holder) and @has_taken_half(asker.line, holder, error: -1.0))
+    }
   }
 }
 
 fn World.reap(edit self) {
   if @governor.reap(@now) is some(slot) {
     expect @is_condemned(@people[slot])
-    _ = @people.swap_remove(slot)
+    @remove(slot)
     @ended += 1
   } else {
     expect not @people.any((_, person) => @is_condemned(person))
@@ -90,8 +169,7 @@ fn World.step(edit self) {
   if roll < 3 {
     @launch(is_login: roll == 0)
   } else if roll < 10 {
-    @governor.exit(slot, @now)
-    _ = @people.swap_remove(slot)
+    @exit(slot)
   } else if roll < 30 {
     @reap()
   } else {
@@ -102,7 +180,7 @@ fn World.step(edit self) {
 }
 
 fn run_world(seed: u64, max_depth: Size) -> World {
-  var world = World { governor: Governor(slots, reserved, max_depth), rng: random.new(seed) }
+  var world = World(slots: 40, reserved: 3, max_depth, seed)
   for _ in 0..1500 { world.step() }
   world
 }
@@ -117,4 +195,50 @@ test "the reserve is kept, and exactly the condemned are denied and ended" (
 test "those random runs do get as far as condemning" {
   worlds = [u64(1), 2, 3, 4, 5].map(seed => run_world(seed, 64))
   expect worlds.sum(world => world.denied) > 100 and worlds.sum(world => world.ended) > 50
+}
+
+// Here families grow too slowly to be noticed before the table is full. One process does most of
+// the forking for a while, and the others ask now and then.
+fn run_slow_world(slots: Size, reserved: Size, max_depth: Size, seed: u64) -> World {
+  var world = World(slots, reserved, max_depth, seed), leaker: Slot = 0
+  for _ in 0..200 {
+    for _ in 0..3 {
+      world.now += 1s
+      world.governor.review(world.now)
+      world.read_notices()
+      while world.governor.is_reaping() { world.reap() }
+    }
+
+    if world.people.is_empty() { world.launch(is_login: world.rng.chance(0.5)) }
+    anyone = world.rng.choice(world.people.keys()) else panic("somebody is alive")
+    if not world.people.has(leaker) { leaker = anyone }
+    match world.rng.below(100) {
+      0 => world.now += 1h
+      1..=2 => world.launch(is_login: world.rng.chance(0.5))
+      3..=9 => leaker = anyone
+      10..=17 => world.exit(anyone)
+      18..=39 => world.fork(anyone)
+      else => world.fork(leaker)
+    }
+  }
+
+  world
+}
+
+type OrdinarySlots = Size where 1 <= it <= 40
+type ReservedSlots = Size where 1 <= it <= 12
+
+test "a full table is blamed on the smallest branch that holds half, when one of its own asks" (
+  seed: u64,
+  ordinary: OrdinarySlots,
+  reserved: ReservedSlots,
+  is_shallow: Bool,
+) {
+  _ = run_slow_world(ordinary + reserved, reserved, if is_shallow { 2 } else { 64 }, seed)
+}
+
+test "those slow runs do get as far as blaming, on tables of odd and even sizes" {
+  slots = each(20, 25, 32, 45)
+  worlds = [u64(1), 2, 3, 4, 5].map(seed => run_slow_world(slots, reserved: 6, 64, seed))
+  expect worlds.sum(world => world.blamed_for_table) >= 5
 }
