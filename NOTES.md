@@ -12,13 +12,16 @@
 4. Nothing outside a condemned branch is ended.
 5. My build isn't ended just for being busy, and a runaway is slowed before it's ended.
 6. The governor works when memory has run out: it allocates nothing after it starts, and never runs out of records.
+7. A full table never gets a branch slowed when a smaller branch inside it holds half of the ordinary slots.
 
 ## Other rules
 - A fork takes 1 ms, and so does a new process's start. An exit frees its slot at once, so there are no zombies.
 - A fork that finds the table full is tried again every 100 ms. A `start` or a `login` is tried once.
 - A process whose fork is denied goes on to its next step, so some of a condemned branch may finish before they're ended.
 - A login takes an ordinary slot if there is one.
-- Growth of under 8 processes is never held against a branch.
+- Growth of under 8 processes is never held against a branch. So nobody is blamed for a full table if the smallest branch that holds half grew by less than that in the last hours.
+- A login's processes in reserved slots don't count toward its share of the ordinary ones.
+- A branch isn't blamed for a full table while it, or a branch in it, is slowed. Nor does its growth then count against the branches in it.
 - If many small or very slow families fill the table between them, nobody is blamed. The reserve still lets the owner in.
 - The slowed branches share a pace of a 32nd of the room each second, with at least one fork a second each. A branch's founder has a second queue, at the same pace.
 - Strikes needn't be consecutive. A branch isn't released within 10 s of one, except that a branch slowed for a full table is released as soon as over an eighth is free.

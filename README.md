@@ -48,9 +48,11 @@ Every process founds a branch, which holds all its descendants. Each branch coun
 |-|-|
 | **It's copying itself:** its founder's program was born in it twice of late, and its growth is a 16th of the room. The eldest such ancestor is blamed. | (always) |
 | **Its founder keeps starting children:** its growth is a quarter of the room, leaving out large or old children, who answer for themselves. | it holds a quarter of a table that's seven eighths full, or a 16th of a full one, or three branches in it are slowed or were ended |
-| **The table is full,** and it's the smallest branch that took half of it in the last hours. | the table stays full |
+| **The table is full,** it's the smallest branch that holds half of the ordinary slots, and one of its own members asks for a fork. It, or a branch around it, has to have taken half of the table in the last hours. | the table stays full |
 
 A slowed branch's forks wait their turn, at a pace that drops with the room. It's reviewed every second, and gets a strike if it has grown anyway, or is still forking at a full table. It's released once its growth has faded. A condemned branch's forks are denied while its processes are ended.
+
+A fork from outside the branch that's to blame for a full table just finds no room, and is tried again for as long as the table stays full.
 
 A fork looks at no more than 64 ancestors. A run takes about 330 bytes a slot. A build of four million forks is simulated in under two seconds, and a bomb on the largest table in about half a minute.
 

@@ -232,3 +232,38 @@ test "a busy shell and its editor outlive a slow runaway that fills the table" {
   expect condemned.starts_with("drip[") and result.branches(:slowed) == [condemned]
   expect result.tally("shell").started == 1 and result.tally("daemon").started == 1
 }
+
+// The server's children are started at once, and the shell fills the rest of the table later.
+fn run_old_server(age: Duration) -> Run {
+  run("""
+    slots 64; stop {age + 5m}; at 0s start shell
+    program shell; fork server; work {age}; repeat 24; fork daemon; work 3s; end; wait; end
+    program server; repeat 30; fork daemon; work 3s; end; work {age}; fork daemon; wait; end
+    program daemon; work 24h; end
+    """)
+}
+
+test "a branch that holds half is blamed only if it, or one around it, took half of late" {
+  expect run_old_server(30m).branches(:condemned) == ["server[2] spreading"]
+  expect run_old_server(10h).history.timeline.is_empty()
+}
+
+test "nobody is blamed for a full table if the branch that holds half grew by less than 8" {
+  result = run("""
+    slots 14; reserve 2; at 0s start shell
+    program shell; repeat 4; fork idle; work 5s; end; fork drip; repeat; fork as; work 1s; end; end
+    program drip; repeat; fork idle; work 5s; end; end
+    """)
+
+  expect result.history.peak == 12 and result.history.timeline.is_empty()
+}
+
+test "reserved slots don't count toward the half that a login holds" {
+  result = run("""
+    slots 40; reserve 20; at 0s start quiet; at 2m login drip
+    program quiet; repeat 19; fork idle; work 5s; end; wait; end
+    program drip; repeat; fork idle; work 5s; end; end
+    """)
+
+  expect result.history.peak == 40 and result.branches(:slowed).is_empty()
+}

@@ -27,19 +27,21 @@ pub data Record {
   children: u32 = 0,
   residents: u32 = 0,  // The live processes that are in this branch and in none below it.
   live: u32 = 0,       // All of the branch's live processes.
+  slots: u32 = 0,      // How many of those hold an ordinary slot, and not a reserved one.
+  halves: u8 = 0,      // How many of its children hold half of the ordinary slots.
   pin: u32? = none,    // A number of the caller's. A record that has one is never dropped.
   pins: u32 = 0,       // How many records in the branch are pinned, including this one.
 }
 
 fn Record.is_held(self) -> Bool { @residents > 0 or @pin is not none }
 
-pub type Lineage { records: List<Record>, unused: Pool, max_depth: Size }
+pub type Lineage { records: List<Record>, unused: Pool, ordinary_slots: Size, max_depth: Size }
 
 // `holders` is the most processes and pins that there can be at once.
 //
 // A process that's born `max_depth` records down shares its parent's record. That bounds the work
 // of every fork and exit, however long a chain of processes gets.
-pub fn Lineage.new(holders: Size, max_depth: Size) -> Lineage {
+pub fn Lineage.new(holders: Size, ordinary_slots: Size, max_depth: Size) -> Lineage {
   require max_depth > 0
 
   // Take a connected group of records that nothing holds, with k held records just below it. At
@@ -48,7 +50,8 @@ pub fn Lineage.new(holders: Size, max_depth: Size) -> Lineage {
   size = 2 * holders + 1
   boot = fading.tick_at(0s)
   blank = Record { founder: Founder { pid: 0, program: 0 }, founded: boot, counts: Counts(boot) }
-  var lineage = Lineage { records: List.filled(size, blank), unused: Pool(size), max_depth }
+  records = List.filled(size, blank)
+  var lineage = Lineage { records, unused: Pool(size), ordinary_slots, max_depth }
   _ = lineage.unused.acquire()
   lineage.records[kernel].residents = 1
   lineage
@@ -64,10 +67,27 @@ pub fn Lineage.each_child(self, branch: Branch, visit: fn(Record)) {
   }
 }
 
-// Counts a birth in a branch and all above it, and returns the newborn's own branch.
-pub fn Lineage.add_birth(edit self, parent: Branch, child: Founder, now: Tick) -> Branch {
+// Whether a branch holds half of the ordinary slots, and no smaller one inside it does.
+pub fn Lineage.is_smallest_with_half(self, branch: Branch) -> Bool {
+  @holds_half(branch) and @records[branch].halves == 0
+}
+
+fn Lineage.holds_half(self, branch: Branch) -> Bool {
+  Int(@records[branch].slots) * 2 >= @ordinary_slots
+}
+
+// Counts a birth in a branch and all above it, and returns the newborn's own branch. `is_ordinary`
+// says what kind of slot it takes.
+pub fn Lineage.add_birth(
+  edit self,
+  parent: Branch,
+  child: Founder,
+  is_ordinary: Bool,
+  now: Tick,
+) -> Branch {
   var branch = parent, depth = 0
   while branch != kernel {
+    if is_ordinary { @count_slots(branch, 1) }
     edit record = @records[branch]
     record.counts.add_birth(now, is_copy: record.founder.program == child.program)
     record.live += 1
@@ -91,13 +111,15 @@ pub fn Lineage.add_birth(edit self, parent: Branch, child: Founder, now: Tick) -
 
   @records[own].counts.add_birth(now, is_copy: false)
   @link(own, parent)
+  if is_ordinary { @count_slots(own, 1) }
   own
 }
 
 // Counts the death of one of a branch's residents.
-pub fn Lineage.add_death(edit self, home: Branch, now: Tick) {
+pub fn Lineage.add_death(edit self, home: Branch, is_ordinary: Bool, now: Tick) {
   var branch = home
   while branch != kernel {
+    if is_ordinary { @count_slots(branch, -1) }
     edit record = @records[branch]
     record.counts.add_death(now)
     record.live -= 1
@@ -106,6 +128,16 @@ pub fn Lineage.add_death(edit self, home: Branch, now: Tick) {
 
   @records[home].residents -= 1
   @tidy(home)
+}
+
+// The parent keeps count of its halves so that a fork never has to search its children for one.
+inline fn Lineage.count_slots(edit self, branch: Branch, change: Int) {
+  held_half = @holds_half(branch)
+  @records[branch].slots = u32(Int(@records[branch].slots) + change)
+  if @holds_half(branch) != held_half {
+    edit parent = @records[@records[branch].parent]
+    parent.halves = u8(Int(parent.halves) + change)
+  }
 }
 
 pub fn Lineage.pin(edit self, pinned: Branch, number: u32) {

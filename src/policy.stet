@@ -15,7 +15,7 @@ const probation = 10s
 const inner_cases_to_condemn = 3
 
 // Less growth than this is never held against a branch, however full the table is.
-const least_growth = 8
+pub const least_growth = 8
 
 // A branch is self-copying if its founder's program was born in it this often of late.
 pub const least_copies = 2
@@ -24,7 +24,7 @@ pub const least_copies = 2
 pub type Shape =
   | copying    // Its members start more of their own kind.
   | spawning   // Its founder starts one child after another.
-  | spreading  // It's neither, but the table is full, and it took most of it.
+  | spreading  // It's neither, but the table is full, and it's the smallest that holds half.
 
 // The ordinary slots, and how many of them are free.
 pub data Space { slots: Size, room: Size }
@@ -59,7 +59,7 @@ pub data Findings {
 // A strike is a review at which the branch has gone on growing although it's slowed.
 pub type Verdict = keep | strike | condemn | condemn_for_room | release
 
-// The growth at which a branch is slowed.
+// The growth at which a branch is slowed. For a spreading one, that of a branch around it will do.
 pub fn threshold(shape: Shape, space: Space) -> Int {
   max(least_growth, match shape {
     :copying => space.room / 16
