@@ -216,3 +216,92 @@ test "a busy process further up isn't blamed for a slow leak" with scenarios {
 
   expect_report(script, expected)
 }
+
+test "a build that fits beside many daemons is slowed, released and left to finish" with scenarios {
+  script = """
+    stop 30m; at 0s start init; at 10m start make
+    program init; repeat 600; fork daemon; work 500ms; end; end
+    program daemon; work 24h; end
+    program make; repeat 2000; wait 299; fork cc; end; wait; end
+    program cc; work 60s; end
+    """
+
+  expected = """
+    1024 slots, 8 reserved for login. Ran for 1800.000s, with at most 901 processes at once.
+
+    Timeline
+      600.083s  slowed make[602]: it starts children faster than they finish
+                  branch: make[602]
+                  evidence: 83 recent births (0 of them copies), 0 recent deaths; 83 alive, room for 333 more
+      659.083s  released make[602]: its growth has faded, with 301 alive; 217 forks delayed
+
+    Innocent work
+    program  started  finished  ended  running  mean run  forks  delayed  no room   waited
+    init           1         1      0        0  300.601s    600        0        0   0.000s
+    daemon       600         0      0      600         -      0        0        0   0.000s
+    make           1         1      0        0  433.915s   2000      217        0  33.438s
+    cc          2000      2000      0        0   60.001s      0        0        0   0.000s
+
+    """
+
+  expect_report(script, expected)
+}
+
+test "a build that just fits a small table is left to finish" with scenarios {
+  script = """
+    slots 64; at 0s start make
+    program make; repeat 54; fork cc; end; wait; end
+    program cc; work 2m; end
+    """
+
+  expected = """
+    64 slots, 8 reserved for login. Ran for 160.778s, with at most 55 processes at once.
+
+    Timeline
+        0.011s  slowed make[1]: it starts children faster than they finish
+                  branch: make[1]
+                  evidence: 11 recent births (0 of them copies), 0 recent deaths; 11 alive, room for 45 more
+       62.011s  released make[1]: its growth has faded, with 55 alive; 43 forks delayed
+
+    Innocent work
+    program  started  finished  ended  running  mean run  forks  delayed  no room   waited
+    make           1         1      0        0  160.778s     54       43        0  40.723s
+    cc            54        54      0        0  120.001s      0        0        0   0.000s
+
+    """
+
+  expect_report(script, expected)
+}
+
+test "a leak is ended once it has filled the table" with scenarios {
+  script = """
+    slots 64; at 0s start leak; at 0s start editor
+    program leak; repeat; fork idle; work 100ms; end; end
+    program idle; work 24h; end
+    program editor; work 4m; end
+    """
+
+  expected = """
+    64 slots, 8 reserved for login. Ran for 240.001s, with at most 56 processes at once.
+
+    Timeline
+        1.011s  slowed leak[1]: it starts children faster than they finish
+                  branch: leak[1]
+                  evidence: 11 recent births (0 of them copies), 0 recent deaths; 11 alive, room for 44 more
+       43.011s  condemned leak[1]: it kept growing while slowed, at 42 reviews
+                  evidence: 14 recent births (0 of them copies), 0 recent deaths; 55 alive, room for 0 more
+       43.067s  ended leak[1]: 55 processes ended, 44 forks delayed and 0 denied
+
+    Innocent work
+    program  started  finished  ended  running  mean run  forks  delayed  no room  waited
+    editor         1         1      0        0  240.001s      0        0        0  0.000s
+
+    In condemned branches
+    program  started  finished  ended  running  mean run  forks  delayed  no room   waited
+    leak           1         0      1        0         -     55       44        0  37.557s
+    idle          54         0     54        0         -      0        0        0   0.000s
+
+    """
+
+  expect_report(script, expected)
+}
