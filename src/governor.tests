@@ -12,6 +12,7 @@ type World {
   reserved: Size,
   governor: Governor,
   rng: random.Rng,
+  has_copies: Bool = true,  // If not, every fork runs a new program.
   people: Map<Slot, Person> = Map(),
   events: List<Event> = [],
   too_deep: Set<Int> = Set(),             // The processes that founded no branch.
@@ -21,6 +22,7 @@ type World {
   denied: Int = 0,
   ended: Int = 0,
   blamed_for_table: Int = 0,
+  spawners_condemned: Int = 0,
 }
 
 fn World.new(slots: Size, reserved: Size, max_depth: Size, seed: u64) -> World {
@@ -67,7 +69,14 @@ fn World.launch(edit self, is_login: Bool) {
 
 fn World.fork(edit self, slot: Slot) {
   parent = copy @people[slot]
-  program = if @rng.below(2) == 0 { parent.program } else { u32(@rng.below(6)) }
+  program = if not @has_copies {
+    u32(6 + @events.size)
+  } else if @rng.below(2) == 0 {
+    parent.program
+  } else {
+    u32(@rng.below(6))
+  }
+
   answer = @governor.fork(slot, program, @now)
   @check_blame_for_table(parent)
   @read_notices()
@@ -142,6 +151,13 @@ fn World.reap(edit self) {
   @read_notices()
 }
 
+// How many branches inside this one are slowed or were ended.
+fn World.inner_cases(self, founder: Int) -> Int {
+  Set.of(@slowed_at.keys()).union(@condemned).count(pid => {
+    pid > founder and @events.any(event => event.line.has(founder) and event.line.has(pid))
+  })
+}
+
 fn World.read_notices(edit self) {
   for notice in @governor.notices() {
     pid = notice.founder.pid
@@ -151,6 +167,8 @@ fn World.read_notices(edit self) {
       :released | :emptied => _ = @slowed_at.swap_remove(pid)
       :condemned => {
         expect @now - @slowed_at[pid] >= 9s
+        if notice.case.shape is not :copying and @inner_cases(pid) < 3 { expect @is_full() }
+        @spawners_condemned += Int(notice.case.shape is :spawning)
         @condemned.add(pid)
       }
     }
@@ -197,13 +215,14 @@ test "those random runs do get as far as condemning" {
   expect worlds.sum(world => world.denied) > 100 and worlds.sum(world => world.ended) > 50
 }
 
-// Here families grow too slowly to be noticed before the table is full. One process does most of
-// the forking for a while, and the others ask now and then.
-fn run_slow_world(slots: Size, reserved: Size, max_depth: Size, seed: u64) -> World {
-  var world = World(slots, reserved, max_depth, seed), leaker: Slot = 0
+// One process does most of the forking for a while, and the others ask now and then. There's a
+// `gap` between one act and the next.
+fn run_leaks(take start: World, gap: Duration) -> World {
+  var world = start, leaker: Slot = 0
   for _ in 0..200 {
-    for _ in 0..3 {
-      world.now += 1s
+    for _ in 0..gap / 500ms {
+      world.now += 500ms
+      if world.now.ms() % 1000 != 0 { continue }
       world.governor.review(world.now)
       world.read_notices()
       while world.governor.is_reaping() { world.reap() }
@@ -225,6 +244,16 @@ fn run_slow_world(slots: Size, reserved: Size, max_depth: Size, seed: u64) -> Wo
   world
 }
 
+// Here families grow too slowly to be noticed before the table is full.
+fn run_slow_world(slots: Size, reserved: Size, max_depth: Size, seed: u64) -> World {
+  run_leaks(World(slots, reserved, max_depth, seed), gap: 3s)
+}
+
+// Here a process starts children fast enough to be slowed for it, and nothing copies itself.
+fn run_spawning_world(slots: Size, reserved: Size, seed: u64) -> World {
+  run_leaks(World { ..World(slots, reserved, max_depth: 64, seed), has_copies: false }, gap: 500ms)
+}
+
 type OrdinarySlots = Size where 1 <= it <= 40
 type ReservedSlots = Size where 1 <= it <= 12
 
@@ -241,4 +270,17 @@ test "those slow runs do get as far as blaming, on tables of odd and even sizes"
   slots = each(20, 25, 32, 45)
   worlds = [u64(1), 2, 3, 4, 5].map(seed => run_slow_world(slots, reserved: 6, 64, seed))
   expect worlds.sum(world => world.blamed_for_table) >= 5
+}
+
+test "while an ordinary slot is free, only a copier or a starter of runaways is condemned" (
+  seed: u64,
+  ordinary: OrdinarySlots,
+  reserved: ReservedSlots,
+) {
+  _ = run_spawning_world(ordinary + reserved, reserved, seed)
+}
+
+test "those spawning runs do get as far as condemning" {
+  worlds = [u64(1), 2, 3, 4, 5, 6, 7, 8].map(seed => run_spawning_world(40, reserved: 6, seed))
+  expect worlds.sum(world => world.spawners_condemned) >= 3
 }

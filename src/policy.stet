@@ -97,11 +97,11 @@ pub fn Case.verdict(self, found: Findings, now: Duration) -> Verdict {
     @strikes >= 9 and now - @last_pressed <= 1s and (found.size > @peak or found.space.room == 0)
   }
 
-  // A build, which neither copies itself nor starts runaways, is safe while over an eighth of the
-  // table is free.
+  // A build, which neither copies itself nor starts runaways, is safe while an ordinary slot is
+  // free.
   claim if @shape is not :copying
       and found.inner_cases + @inner_cases_ended < 3
-      and found.space.room * 8 > found.space.slots {
+      and found.space.room > 0 {
     not is_condemning
   }
 
