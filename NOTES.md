@@ -1,10 +1,5 @@
 # Notes
 
-## Open questions
-- **Do the children of the owner's login count as part of it?** SPEC.md doesn't say. Here they do, since a login that can't run a command is no use. They're still governed like any others, and while they're slowed they can't take reserved slots.
-- **May a build ever be ended?** By its births and deaths, a build that's too wide for the table looks just like a leak. Here it's ended under the same conditions, which README.md gives.
-- **What is a copy?** Here it's a descendant that runs the same program. A script has no conditions, so a program that recurs does so forever. A real kernel would need more than a name to tell a recursive make from a bomb.
-
 ## What must always hold
 1. I can always log in: ordinary processes never take a slot that's reserved for my login.
 2. A process can't escape its branch by outliving its parent.
@@ -13,12 +8,14 @@
 5. My build isn't ended just for being busy, and a runaway is slowed before it's ended.
 6. The governor works when memory has run out: it allocates nothing after it starts, and never runs out of records.
 7. A full table never gets a branch slowed when a smaller branch inside it holds half of the ordinary slots.
+8. While an ordinary slot is free, no branch is condemned unless it was slowed for copying itself, or three branches in it are slowed or were ended.
 
 ## Other rules
 - A fork takes 1 ms, and so does a new process's start. An exit frees its slot at once, so there are no zombies.
 - A fork that finds the table full is tried again every 100 ms. A `start` or a `login` is tried once.
 - A process whose fork is denied goes on to its next step, so some of a condemned branch may finish before they're ended.
 - A login takes an ordinary slot if there is one.
+- The children of a login count as part of it. They're governed like any others, and while they're slowed they can't take reserved slots.
 - Growth of under 8 processes is never held against a branch. So nobody is blamed for a full table if the smallest branch that holds half grew by less than that in the last hours.
 - A login's processes in reserved slots don't count toward its share of the ordinary ones.
 - A branch isn't blamed for a full table while it, or a branch in it, is slowed. Nor does its growth then count against the branches in it.

@@ -47,7 +47,7 @@ Every process founds a branch, which holds all its descendants. Each branch coun
 | A branch is slowed when | It's condemned after ten strikes, if |
 |-|-|
 | **It's copying itself:** its founder's program was born in it twice of late, and its growth is a 16th of the room. The eldest such ancestor is blamed. | (always) |
-| **Its founder keeps starting children:** its growth is a quarter of the room, leaving out large or old children, who answer for themselves. | it holds a quarter of a table that's seven eighths full, or a 16th of a full one, or three branches in it are slowed or were ended |
+| **Its founder keeps starting children:** its growth is a quarter of the room, leaving out large or old children, who answer for themselves. | a review finds no ordinary slot free and it holds a 16th of them, or three branches in it are slowed or were ended |
 | **The table is full,** it's the smallest branch that holds half of the ordinary slots, and one of its own members asks for a fork. It, or a branch around it, has to have taken half of the table in the last hours. | the table stays full |
 
 A slowed branch's forks wait their turn, at a pace that drops with the room. It's reviewed every second, and gets a strike if it has grown anyway, or is still forking at a full table. It's released once its growth has faded. A condemned branch's forks are denied while its processes are ended.
@@ -56,12 +56,17 @@ A fork from outside the branch that's to blame for a full table just finds no ro
 
 A fork looks at no more than 64 ancestors. A run takes about 330 bytes a slot. A build of four million forks is simulated in under two seconds, and a bomb on the largest table in about half a minute.
 
+## What it can't tell apart
+
+- A build that fills the table can't be told from a leak, and is ended like one. So a leak fills the table before it's ended, and other work may be short of room until then.
+- A copy is a descendant that runs the same program. That wouldn't tell a real recursive make from a bomb.
+
 ## What's proved
 
 - Only the owner's login and its descendants ever hold a reserved slot. A login is refused only if they hold all of them.
 - A new process never takes another's slot.
 - A process that the governor finds to be in a condemned branch gets no child, and the governor ends no other process. That it finds the right ones is only tested.
-- The rule for a review never condemns before the tenth strike. While over an eighth of the table is free, it never condemns a branch that wasn't slowed for copying itself, unless three branches in it are slowed or were ended. The evidence that's given to that rule is only tested.
+- The rule for a review never condemns before the tenth strike. While an ordinary slot is free, it never condemns a branch that wasn't slowed for copying itself, unless three branches in it are slowed or were ended. The evidence that's given to that rule is only tested.
 - The governor allocates no memory after it's created.
 
 ## What's only tested

@@ -145,8 +145,8 @@ pub fn Case.add_strike(edit self, now: Duration) {
 }
 
 // A branch that neither copies itself nor starts runaways may be a large build that's about to
-// level off, so it has the benefit of the doubt for as long as the table can afford it.
+// level off, so it has the benefit of the doubt for as long as an ordinary slot is free.
 fn is_crowding_out_others(found: Findings) -> Bool {
   Findings { live, space, .. } = found
-  (space.is_crowded() and live * 4 >= space.slots) or (space.room == 0 and live * 16 >= space.slots)
+  space.room == 0 and live * 16 >= space.slots
 }

@@ -47,10 +47,11 @@ fn tenth_spawning_verdict(live: Int, growth: Int, room: Size) -> Verdict {
 }
 
 test tenth_spawning_verdict {
-  400, 500, 200 => :condemn_for_room
+  400, 500, 200 => :strike
   400, 500, 201 => :strike
   399, 500, 200 => :strike
   399, 500, 1   => :strike
+  1599, 500, 1  => :strike
   100, 500, 0   => :condemn_for_room
   99, 500, 0    => :strike
 }
