@@ -267,3 +267,15 @@ test "reserved slots don't count toward the half that a login holds" {
 
   expect result.history.peak == 40 and result.branches(:slowed).is_empty()
 }
+
+test "a login that holds no ordinary slot isn't ended to make room" {
+  result = run("""
+    slots 64; reserve 16; stop 10m; at 0s start quiet; at 0s start quiet; at 0s start quiet
+    at 2m login repair
+    program quiet; repeat 15; fork editor; work 5s; end; wait; end
+    program repair; repeat 12; fork editor; end; end
+    """)
+
+  expect result.branches(:slowed) == ["repair[49] spawning"]
+  expect result.branches(:condemned).is_empty() and result.tally("repair").finished == 1
+}
