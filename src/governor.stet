@@ -315,6 +315,7 @@ fn Governor.examine(self, branch: Branch, shape: Shape, now: Duration) -> Findin
     size,
     growth,
     live: record.live,
+    held: record.slots,
     inner_cases: record.pins - u32(record.pin is not none),
     space: @space(),
   }

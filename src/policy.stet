@@ -52,6 +52,7 @@ pub data Findings {
   size: Int,  // What a runaway of this shape has ever more of: members, or its founder's children.
   growth: Int,  // The growth that no smaller branch accounts for.
   live: Int,
+  held: Int,  // How many ordinary slots it holds.
   inner_cases: Int,
   space: Space,
 }
@@ -105,6 +106,12 @@ pub fn Case.verdict(self, found: Findings, now: Duration) -> Verdict {
     not is_condemning
   }
 
+  // A branch only goes to make room if there's none, and if that frees a 16th of the ordinary
+  // slots.
+  claim if result is :condemn_for_room {
+    found.space.room == 0 and found.held * 16 >= found.space.slots
+  }
+
   // A self-copying branch that grows again after nine warnings is always condemned.
   claim if @shape is :copying
       and @strikes >= 9
@@ -147,6 +154,6 @@ pub fn Case.add_strike(edit self, now: Duration) {
 // A branch that neither copies itself nor starts runaways may be a large build that's about to
 // level off, so it has the benefit of the doubt for as long as an ordinary slot is free.
 fn is_crowding_out_others(found: Findings) -> Bool {
-  Findings { live, space, .. } = found
-  space.room == 0 and live * 16 >= space.slots
+  Findings { held, space, .. } = found
+  space.room == 0 and held * 16 >= space.slots
 }

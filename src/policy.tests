@@ -11,6 +11,7 @@ const growing = Findings {
   size: 101,
   growth: 500,
   live: 101,
+  held: 101,
   inner_cases: 0,
   space: Space { slots: 1600, room: 800 },
 }
@@ -39,9 +40,9 @@ test "a branch isn't released until ten seconds after its last strike" {
   expect struck.verdict(faded, 19s) == :keep and struck.verdict(faded, 20s) == :release
 }
 
-fn tenth_spawning_verdict(live: Int, growth: Int, room: Size) -> Verdict {
+fn tenth_spawning_verdict(held: Int, growth: Int, room: Size) -> Verdict {
   Case { ..slowed, shape: :spawning, strikes: 9 }.verdict(
-    Findings { ..growing, live, growth, space: Space { slots: 1600, room } },
+    Findings { ..growing, held, growth, space: Space { slots: 1600, room } },
     11s,
   )
 }
