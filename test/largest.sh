@@ -28,3 +28,36 @@ program bomb
 end
 END
 expect_text 'ended bomb[1]'
+
+# Thousands of a shell's children keep finding the table full. Their forks mustn't search among
+# their siblings for the branch that's to blame.
+"$PROGRAM" - > out <<END
+slots 131072
+stop 15m
+at 0s start shell
+program shell
+  fork server
+  work 2m
+  repeat 40000
+    fork job
+    work 4ms
+  end
+  wait
+end
+program server
+  repeat 70000
+    fork idle
+  end
+  work 760s
+  fork idle
+end
+program job
+  work 10m
+  fork idle
+  wait
+end
+program idle
+  work 24h
+end
+END
+expect_text 'ended server[2]'
