@@ -1,5 +1,10 @@
 # Notes
 
+## Open questions
+- **Should a branch that's slowed for a full table be spared if a smaller one inside it comes to hold half afterwards?** Here the blame is settled when it's slowed, since the ticket keeps the strikes as they were. So a shell that's slowed while its leak holds just under half can still be ended with it.
+- **What should become of an old branch that holds half, when it's a branch around it that took half of late?** Here it's slowed, as the ticket says. But if its own growth in the last hours is under a quarter of the table, the next review finds that faded and releases it. So it's never ended, and the report shows it slowed and released every second for as long as it asks.
+- **Do a login's reserved slots count toward the 16th that gets a branch condemned for room?** The ticket says a 16th of the ordinary slots, "as it is today", but reserved ones were counted then. Here they aren't, since ending a login that holds only those would make no room.
+
 ## What must always hold
 1. I can always log in: ordinary processes never take a slot that's reserved for my login.
 2. A process can't escape its branch by outliving its parent.
@@ -17,8 +22,7 @@
 - A login takes an ordinary slot if there is one.
 - The children of a login count as part of it. They're governed like any others, and while they're slowed they can't take reserved slots.
 - Growth of under 8 processes is never held against a branch. So nobody is blamed for a full table if the smallest branch that holds half grew by less than that in the last hours.
-- A login's processes in reserved slots don't count toward its share of the ordinary ones.
-- A branch isn't blamed for a full table while it, or a branch in it, is slowed. Nor does its growth then count against the branches in it.
+- While a branch, or one in it, is slowed, it isn't blamed for a full table, and what it took isn't held against the branches in it.
 - If many small or very slow families fill the table between them, nobody is blamed. The reserve still lets the owner in.
 - The slowed branches share a pace of a 32nd of the room each second, with at least one fork a second each. A branch's founder has a second queue, at the same pace.
 - Strikes needn't be consecutive. A branch isn't released within 10 s of one, except that a branch slowed for a full table is released as soon as over an eighth is free.
