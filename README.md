@@ -66,13 +66,13 @@ A fork looks at no more than 64 ancestors. A run takes about 350 bytes a slot. A
 - Only the owner's login and its descendants ever hold a reserved slot. A login is refused only if they hold all of them.
 - A new process never takes another's slot.
 - A process that the governor finds to be in a condemned branch gets no child, and the governor ends no other process. That it finds the right ones is only tested.
-- The rule for a review never condemns before the tenth strike. While an ordinary slot is free, it never condemns a branch that wasn't slowed for copying itself, unless three branches in it are slowed or were ended. It only condemns a branch to make room if that holds a 16th of the ordinary slots. The evidence that's given to that rule is only tested.
+- The rule for a review never condemns before the tenth strike. While an ordinary slot is free, it never condemns a branch that wasn't slowed for copying itself, unless three branches in it are slowed or were ended. The same goes for a branch that holds less than a 16th of the ordinary slots. The evidence that's given to that rule is only tested.
 - The governor allocates no memory after it's created.
 
 ## What's only tested
 
 - An orphan stays in its branches, and exactly the descendants of a condemned founder are denied and ended. Random runs are compared with a model that forgets no ancestor.
-- A full table is only blamed on the smallest branch that holds half of the ordinary slots, when one of its own members asks. That model checks each such blame, and the evidence for each condemnation that makes room.
+- A full table is only blamed on the smallest branch that holds half of the ordinary slots, when one of its own members asks. That model checks each such blame, and that a branch that's condemned to make room holds a 16th of a full table.
 - The records never run out. That's also checked at every birth.
 - Who is blamed: bombs, chains, leaks and pyramids are run beside builds, shells and editors.
 - The fading counts, against exact decay, and the script reader, the simulated machine and the report.

@@ -99,15 +99,14 @@ pub fn Case.verdict(self, found: Findings, now: Duration) -> Verdict {
   }
 
   // A build, which neither copies itself nor starts runaways, is safe while an ordinary slot is
-  // free.
+  // free, and while it holds less than a 16th of them.
   claim if @shape is not :copying
       and found.inner_cases + @inner_cases_ended < 3
-      and found.space.room > 0 {
+      and (found.space.room > 0 or found.held * 16 < found.space.slots) {
     not is_condemning
   }
 
-  // A branch only goes to make room if there's none, and if that frees a 16th of the ordinary
-  // slots.
+  // No branch goes to make room unless there's none, and it holds a 16th of the ordinary slots.
   claim if result is :condemn_for_room {
     found.space.room == 0 and found.held * 16 >= found.space.slots
   }
