@@ -1,6 +1,8 @@
 // The part that would live in a kernel. It's told of every fork and exit, and decides each fork.
+part proofs/census
+
 import ./fading { Reading }
-import ./lineage { Branch, Founder, Lineage, Program }
+import ./lineage { Branch, Founder, Lineage, Program, Record }
 import ./policy { Case, Findings, Shape, Space }
 import ./process_table { Process, ProcessTable, Slot }
 
@@ -31,6 +33,13 @@ pub type Governor {
   outbox_size: Size = 0,
   last_pid: Int = 0,
 }
+  // A process is under a record exactly if it descends from the record's founder, whoever has
+  // exited.
+  claim are_at_home(@processes.slots, @tree)
+  claim are_residents_counted(@processes.slots, @tree.records)
+  claim are_pids_spent(@processes.slots, @tree.records, @last_pid)
+  claim are_pinned(@cases, @open_cases, @tree.records)
+  claim @open_cases <= @cases.size and @condemned_cases == condemned_count(@cases, @open_cases)
 
 // This is the only function here that allocates.
 pub fn Governor.new(slots: Size, reserved: Size, max_depth: Size = 64) -> Governor {
@@ -58,9 +67,12 @@ pub fn Governor.launch(edit self, program: Program, is_login: Bool, now: Duratio
   claim never allocates
   claim (result is not none) == (old @processes).has_room(is_login)
   claim is_only_change(old @processes.slots, @processes.slots, filled: result)
-  claim if result is some(slot) { @processes.at(slot).is_login == is_login }
+  claim if result is some(slot) {
+    @processes.at(slot).is_login == is_login
+      and @processes.at(slot).line == [@processes.at(slot).pid]
+  }
 
-  @create(lineage.kernel, program, is_login, now)
+  @create(lineage.kernel, proof_only([]), program, is_login, now)
 }
 
 pub fn Governor.fork(edit self, parent: Slot, program: Program, now: Duration) -> Answer {
@@ -71,12 +83,13 @@ pub fn Governor.fork(edit self, parent: Slot, program: Program, now: Duration) -
   claim if result is :born(child) {
     is_only_change(old @processes.slots, @processes.slots, filled: child)
       and @processes.at(child).is_login == (old @processes).at(parent).is_login
+      and @processes.at(child).line == (old @processes).at(parent).line + [@processes.at(child).pid]
   } else {
     @processes.slots == old @processes.slots
   }
 
   @outbox_size = 0
-  Process { home, is_login, .. } = @processes.at(parent)
+  Process { home, is_login, line, .. } = @processes.at(parent)
   if @condemned_case(home) is some(index) {
     @cases[index].denied += 1
     return :denied
@@ -97,7 +110,7 @@ pub fn Governor.fork(edit self, parent: Slot, program: Program, now: Duration) -
   // Even the owner's runaway has to leave room for the owner.
   if not @processes.has_room(is_login and case is none) { return :no_room }
   @turns[parent] = none
-  :born(@create(home, program, is_login, now) else panic("there was room"))
+  :born(@create(home, line, program, is_login, now) else panic("there was room"))
 }
 
 pub fn Governor.exit(edit self, slot: Slot, now: Duration) {
@@ -122,6 +135,8 @@ pub fn Governor.review(edit self, now: Duration) {
 
   // Closing a case moves the last one into its place.
   for index in reverse 0..@open_cases {
+    invariant index <= @open_cases
+
     Case { branch, shape, is_condemned, .. } = @cases[index]
     if is_condemned { continue }
     found = @examine(branch, shape, now)
@@ -176,15 +191,27 @@ pub fn Governor.reap(edit self, now: Duration) -> Slot? {
 fn Governor.create(
   edit self,
   parent: Branch,
+  ancestors: ProofOnly<List<Int>>,
   program: Program,
   is_login: Bool,
   now: Duration,
 ) -> Slot? {
+  proved require @tree.is_home_of(parent, ancestors) and every pid in ancestors { pid <= @last_pid }
+  claim (result is not none) == (old @processes).has_room(is_login)
+  claim is_only_change(old @processes.slots, @processes.slots, filled: result)
+  claim if result is some(slot) {
+    @processes.slots[slot] is some(child)
+      and child.is_login == is_login
+      and child.line == ancestors + [child.pid]
+  }
+
   if not @processes.has_room(is_login) { return none }
   @last_pid += 1
   founder = Founder { pid: @last_pid, program }
-  home = @tree.add_birth(parent, founder, is_ordinary: @processes.room() > 0, fading.tick_at(now))
-  @processes.admit(Process { pid: @last_pid, home, is_login }) else panic("there was room")
+  is_ordinary = @processes.room() > 0
+  home = @tree.add_birth(parent, founder, is_ordinary, fading.tick_at(now), ancestors)
+  child = Process { pid: @last_pid, home, is_login, line: proof_only(ancestors + [@last_pid]) }
+  @processes.admit(child) else panic("there was room")
 }
 
 fn Governor.space(self) -> Space {
@@ -196,19 +223,52 @@ fn Governor.book_turn(edit self, index: Size, home: Branch, now: Duration) -> Du
   @cases[index].book_turn(is_founder: home == @cases[index].branch, now, delay)
 }
 
-fn Governor.is_condemned(self, slot: Slot) -> Bool {
-  @condemned_case(@processes.at(slot).home) is not none
+// Whether a process is, or descends from, the founder of a condemned branch.
+spec fn Governor.is_condemned(self, slot: Slot) -> Bool {
+  @processes.slots.get(slot) is some(some(process)) and any i in 0..@open_cases {
+    @cases[i].is_condemned and process.line.has(@tree.records[@cases[i].branch].founder.pid)
+  }
+}
+
+spec fn Governor.is_around(self, index: Int, home: Branch) -> Bool {
+  0 <= index < @open_cases
+    and home < @tree.records.size
+    and @tree.records[home].is_inside(@tree.records[@cases[index].branch])
 }
 
 fn Governor.condemned_case(self, home: Branch) -> u32? {
+  proved require lineage.is_in_use(@tree.records, home)
+  claim if result is some(i) {
+    @is_around(i, home) and @cases[i].is_condemned
+  } else {
+    every i in 0..@open_cases { not (@is_around(i, home) and @cases[i].is_condemned) }
+  }
+
   if @condemned_cases == 0 { none } else { @nearest_case(home, case => case.is_condemned) }
 }
 
 // Returns the position of the case on the smallest branch around `home` that has one of that kind.
 fn Governor.nearest_case(self, home: Branch, matches: fn(Case) -> Bool) -> u32? {
+  proved require lineage.is_in_use(@tree.records, home)
+  claim if result is some(i) {
+    @is_around(i, home) and matches(@cases[i])
+  } else {
+    every i in 0..@open_cases { not (@is_around(i, home) and matches(@cases[i])) }
+  }
+
   if @open_cases == 0 { return none }
   var branch = home
   while branch != lineage.kernel {
+    invariant lineage.is_in_use(@tree.records, branch)
+    invariant every i in 0..@open_cases {
+      if @is_around(i, branch) { @is_around(i, home) }
+    }
+
+    invariant every i in 0..@open_cases {
+      if @is_around(i, home) and matches(@cases[i]) { @is_around(i, branch) }
+    }
+
+    proof lineage.walk_up(@tree, branch)
     if @tree.at(branch).pin is some(index) and matches(@cases[index]) { return index }
     branch = @tree.at(branch).parent
   }
@@ -218,9 +278,13 @@ fn Governor.nearest_case(self, home: Branch, matches: fn(Case) -> Bool) -> u32? 
 
 // Tells each case around `home` of a fork. A spawning branch only answers for its founder's.
 fn Governor.note_pressure(edit self, home: Branch, now: Duration) {
+  claim are_same_cases(old @cases, @cases)
+
   if @open_cases == 0 { return }
   var branch = home
   while branch != lineage.kernel {
+    invariant are_same_cases(old @cases, @cases)
+
     record = @tree.at(branch)
     if record.pin is some(index) and (branch == home or @cases[index].shape is not :spawning) {
       @cases[index].last_pressed = now
@@ -228,10 +292,16 @@ fn Governor.note_pressure(edit self, home: Branch, now: Duration) {
 
     branch = record.parent
   }
+
+  proof same_cases_count(old @cases, @cases, @open_cases)
 }
 
 // Looks along a fork's ancestry for a branch that should be slowed, and isn't yet.
 fn Governor.find_suspect(self, home: Branch, now: Duration) -> (Branch, Shape)? {
+  proved require @tree.is_branch(home)
+  claim if result is some((branch, _)) { is_above(@tree.records, branch, home) }
+
+  proof lineage.walk_up(@tree, home)
   if @nearest_case(home, case => case.shape is :copying) is not none { return none }
   if @find_copier(home, now) is some(branch) { return (branch, :copying) }
   if @nearest_case(home, case => case.shape is :spreading) is not none { return none }
@@ -243,10 +313,21 @@ fn Governor.find_suspect(self, home: Branch, now: Duration) -> (Branch, Shape)? 
 // responsible for one is that of its eldest copier. The young generations of a steady family always
 // seem to grow, so they're cleared by the counts of their elders, who may have exited.
 fn Governor.find_copier(self, home: Branch, now: Duration) -> Branch? {
+  proved require @tree.is_branch(home)
+  claim if result is some(branch) { is_above(@tree.records, branch, home) }
+
   tick = fading.tick_at(now)
   threshold = policy.threshold(:copying, @space())
   var branch = home, copier: Branch? = none
   while branch != lineage.kernel {
+    invariant lineage.is_in_use(@tree.records, branch)
+    invariant every b in 0..@tree.records.size {
+      if is_above(@tree.records, b, branch) { is_above(@tree.records, b, home) }
+    }
+
+    invariant if copier is some(found) { is_above(@tree.records, found, home) }
+
+    proof lineage.walk_up(@tree, branch)
     record = @tree.at(branch)
     if record.live >= threshold {
       counts = record.counts.read(tick)
@@ -267,10 +348,21 @@ fn Governor.find_copier(self, home: Branch, now: Duration) -> Branch? {
 // This is the last resort, for a family that filled the table too slowly to be noticed, or before
 // any program in it had recurred. The smallest branch that holds half is blamed, or nobody is.
 fn Governor.find_spreader(self, home: Branch, now: Duration) -> Branch? {
+  proved require @tree.is_branch(home)
+  claim if result is some(branch) { is_above(@tree.records, branch, home) }
+
   if @processes.room() > 0 { return none }
   threshold = policy.threshold(:spreading, @space())
   var branch = home, holder: Branch? = none
   while branch != lineage.kernel and @tree.at(branch).pins == 0 {
+    invariant lineage.is_in_use(@tree.records, branch)
+    invariant every b in 0..@tree.records.size {
+      if is_above(@tree.records, b, branch) { is_above(@tree.records, b, home) }
+    }
+
+    invariant if holder is some(found) { is_above(@tree.records, found, home) }
+
+    proof lineage.walk_up(@tree, branch)
     growth = @tree.at(branch).counts.read(fading.tick_at(now)).long_growth
     if @tree.is_smallest_with_half(branch) and growth >= policy.least_growth { holder = branch }
 
@@ -323,19 +415,24 @@ fn Governor.examine(self, branch: Branch, shape: Shape, now: Duration) -> Findin
 
 // A branch that was slowed for another reason, and turns out to copy itself, starts afresh.
 fn Governor.open_case(edit self, branch: Branch, shape: Shape, now: Duration) {
-  index = @tree.at(branch).pin else {
-    if @open_cases == @cases.size { return }
-    @tree.pin(branch, u32(@open_cases))
+  proved require @tree.is_branch(branch)
+  proved require if @tree.records[branch].pin is some(i) { not @cases[i].is_condemned }
+
+  pin = @tree.at(branch).pin
+  if pin is none and @open_cases == @cases.size { return }
+  index = pin else u32(@open_cases)
+  @cases[index] = Case { branch, shape, peak: @examine(branch, shape, now).size, last_pressed: now }
+  if pin is none {
+    @tree.pin(branch, index)
     @open_cases += 1
-    u32(@open_cases - 1)
   }
 
-  peak = @examine(branch, shape, now).size
-  @cases[index] = Case { branch, shape, peak, last_pressed: now }
   @announce(:slowed, index, now)
 }
 
 fn Governor.condemn(edit self, index: Size, now: Duration) {
+  proved require index < @open_cases and not @cases[index].is_condemned
+
   @cases[index].is_condemned = true
   @condemned_cases += 1
   @announce(:condemned, index, now)
@@ -343,16 +440,21 @@ fn Governor.condemn(edit self, index: Size, now: Duration) {
 
 fn Governor.close_empty_cases(edit self, now: Duration) {
   for index in reverse 0..@open_cases {
+    invariant index <= @open_cases
+
     if @tree.at(@cases[index].branch).live == 0 { @close_case(index, :emptied, now) }
   }
 }
 
 fn Governor.close_case(edit self, index: Size, change: Change, now: Duration) {
+  proved require index < @open_cases
+  claim @open_cases == old @open_cases - 1
+
   @announce(change, index, now)
   if @cases[index].is_condemned {
-    @condemned_cases -= 1
     parent = @tree.at(@cases[index].branch).parent
     if @nearest_case(parent, _ => true) is some(outer) { @cases[outer].inner_cases_ended += 1 }
+    @condemned_cases -= 1
   }
 
   @tree.unpin(@cases[index].branch)

@@ -83,6 +83,7 @@ spec fn are_children_counted(records: [Record]) -> Bool {
 
 spec fn Record.has_contents_of(self, other: Record) -> Bool {
   @founder == other.founder
+    and @line == other.line
     and @residents == other.residents
     and @live == other.live
     and @slots == other.slots

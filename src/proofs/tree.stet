@@ -1,7 +1,7 @@
 // What it means for the records to form a tree.
 part of lineage
 
-spec fn is_in_use(records: [Record], b: Int) -> Bool {
+pub spec fn is_in_use(records: [Record], b: Int) -> Bool {
   0 <= b < records.size and (b == kernel or records[b].is_linked)
 }
 
@@ -27,7 +27,9 @@ spec fn is_tree(records: [Record], is_taken: [Bool]) -> Bool {
 
 spec fn has_same_shape(before: [Record], after: [Record]) -> Bool {
   after.size == before.size and every b in 0..after.size {
-    after[b].has_links_of(before[b]) and after[b].founder == before[b].founder
+    after[b].has_links_of(before[b])
+      and after[b].founder == before[b].founder
+      and after[b].line == before[b].line
   }
 }
 
