@@ -39,6 +39,11 @@ pub type Governor {
   claim are_residents_counted(@processes.slots, @tree.records)
   claim are_pids_spent(@processes.slots, @tree.records, @last_pid)
   claim are_pinned(@cases, @open_cases, @tree.records)
+
+  // There are two records for each process and each case that there could be.
+  claim @tree.records.size == 2 * (@processes.slots.size + @cases.size) + 1
+  claim lineage.holder_count(@tree.records)
+    == @processes.slots.count(held => held is not none) + @open_cases
   claim @open_cases <= @cases.size and @condemned_cases == condemned_count(@cases, @open_cases)
 
 // This is the only function here that allocates.

@@ -250,3 +250,48 @@ proof fn recount_keeps_lists(before: [Record], after: [Record]) {
     count_after(before, after, b, record => record.is_child_of(b))
   }
 }
+
+// A walk along a list has the children of at most this rank still to visit.
+spec fn is_still_to_visit(records: [Record], b: Int, next: Branch?) -> Bool {
+  0 <= b < records.size
+    and next is some(n)
+    and n < records.size
+    and records[b].rank.value <= records[n].rank.value
+}
+
+proof fn first_is_first(records: [Record], parent: Int) {
+  require are_lists_sound(records), 0 <= parent < records.size
+  claim if records[parent].first_child is some(first) {
+    first < records.size and records[first].is_child_of(parent)
+  }
+
+  claim every b in 0..records.size {
+    if records[b].is_child_of(parent) { is_still_to_visit(records, b, records[parent].first_child) }
+  }
+
+  prove has_first(records, parent)
+  prove every b in 0..records.size {
+    if records[b].is_child_of(parent) { is_still_to_visit(records, b, records[parent].first_child) }
+  } by {
+    prove has_previous(records, b)
+    if records[parent].first_child is some(first) { prove is_in_order(records, b, first) }
+  }
+}
+
+proof fn next_is_next(records: [Record], child: u32) {
+  require are_lists_sound(records), child < records.size, records[child].is_linked
+  claim if records[child].next_sibling is some(next) {
+    next < records.size and next != child and records[next].is_child_of(records[child].parent)
+  }
+
+  claim every b in 0..records.size {
+    if b != child
+        and records[b].is_child_of(records[child].parent)
+        and is_still_to_visit(records, b, child) {
+      is_still_to_visit(records, b, records[child].next_sibling)
+    }
+  }
+
+  prove has_next(records, child)
+  prove every b in 0..records.size { is_in_order(records, child, b) }
+}
