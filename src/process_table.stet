@@ -43,7 +43,11 @@ pub fn ProcessTable.reserved_slots(self) -> Size { @reserve.size() }
 pub fn ProcessTable.ordinary_slots(self) -> Size { @ordinary.size() }
 
 // How many ordinary slots are free.
-pub fn ProcessTable.room(self) -> Size { @ordinary.free }
+pub fn ProcessTable.room(self) -> Size {
+  claim result == @slots[@reserved_slots()..].count(held => held is none)
+
+  @ordinary.free
+}
 
 pub fn ProcessTable.has_room(self, is_login: Bool) -> Bool {
   @ordinary.free > 0 or (is_login and @reserve.free > 0)
@@ -70,6 +74,8 @@ pub fn ProcessTable.admit(edit self, process: Process) -> Slot? {
 
   // Nobody is refused while there's an ordinary slot.
   claim if (old @slots)[@reserved_slots()..].has(none) { result is not none }
+
+  claim if result is some(slot) { (slot >= @reserved_slots()) == ((old self).room() > 0) }
 
   // The owner can only be locked out by the owner's own processes.
   claim if process.is_login and result is none {

@@ -3,7 +3,7 @@ part of lineage
 
 spec fn Record.is_child_of(self, parent: Int) -> Bool { @is_linked and @parent == parent }
 
-spec fn child_count(records: [Record], parent: Int) -> Int {
+pub spec fn child_count(records: [Record], parent: Int) -> Int {
   records.count(record => record.is_child_of(parent))
 }
 
@@ -294,4 +294,11 @@ proof fn next_is_next(records: [Record], child: u32) {
 
   prove has_next(records, child)
   prove every b in 0..records.size { is_in_order(records, child, b) }
+}
+
+pub proof fn children_are_counted(tree: Lineage, branch: Branch) {
+  require tree.is_branch(branch)
+  claim tree.records[branch].children == child_count(tree.records, branch)
+
+  prove are_children_counted(tree.records)
 }

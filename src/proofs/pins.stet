@@ -1,0 +1,91 @@
+// What a record's count of pins stands for.
+part of lineage
+
+// How many pinned records were founded by `pid` or its descendants.
+pub spec fn pins_under(records: [Record], pid: Int) -> Int {
+  records.count(record => record.pin is not none and record.line.has(pid))
+}
+
+spec fn are_pins_counted(records: [Record]) -> Bool {
+  every b in 0..records.size {
+    if records[b].is_linked {
+      records[b].pins == pins_under(records, records[b].founder.pid)
+    }
+  }
+}
+
+// Every record but one is pinned or not as it was, and has the same line if it is.
+spec fn has_same_pins(before: [Record], after: [Record], changed: Int) -> Bool {
+  after.size == before.size and every b in 0..after.size {
+    (b == changed or (after[b].pin is none) == (before[b].pin is none))
+      and (after[b].line == before[b].line or (after[b].pin is none and before[b].pin is none))
+  }
+}
+
+proof fn pins_after(before: [Record], after: [Record], changed: Int) {
+  require 0 <= changed < after.size, has_same_pins(before, after, changed)
+
+  spec change = Int(after[changed].pin is not none) - Int(before[changed].pin is not none)
+  claim every pid: Int {
+    pins_under(after, pid)
+      == pins_under(before, pid) + if before[changed].line.has(pid) { change } else { 0 }
+  }
+
+  prove every pid: Int {
+    pins_under(after, pid)
+      == pins_under(before, pid) + if before[changed].line.has(pid) { change } else { 0 }
+  } by {
+    count_after(before, after, changed, record => record.pin is not none and record.line.has(pid))
+  }
+}
+
+proof fn newborn_has_no_pins(records: [Record], is_taken: [Bool], pid: Int) {
+  require is_tree(records, is_taken), is_true_to_lines(records)
+  require every b in 0..records.size {
+    if records[b].is_linked { records[b].founder.pid < pid }
+  }
+
+  claim pins_under(records, pid) == 0
+
+  count_range(records, record => record.pin is not none and record.line.has(pid))
+}
+
+// Whether a record's founder descends from `pid`, and isn't that process itself.
+pub spec fn Record.is_below(self, pid: Int) -> Bool { @line.has(pid) and @founder.pid != pid }
+
+pub spec fn pins_below(records: [Record], pid: Int) -> Int {
+  records.count(record => record.pin is not none and record.is_below(pid))
+}
+
+pub proof fn pins_apart_from_own(tree: Lineage, branch: Branch) {
+  require tree.is_branch(branch)
+
+  spec records = tree.records
+  spec pid = records[branch].founder.pid
+  claim pins_below(records, pid) == records[branch].pins - Int(records[branch].pin is not none)
+
+  walk_up(tree, branch)
+  prove every b in 0..records.size {
+    if records[b].is_linked and b != branch { records[b].founder.pid != pid }
+  } by {
+    step_up(records, tree.unused.is_taken, b)
+  }
+
+  count_differs_at_record(records, branch, pid)
+}
+
+proof fn count_differs_at_record(records: [Record], at: Int, pid: Int) {
+  require 0 <= at < records.size, records[at].founder.pid == pid, records[at].line.has(pid)
+  require every b in 0..records.size {
+    b == at or records[b].pin is none or records[b].founder.pid != pid
+  }
+
+  claim pins_below(records, pid) == pins_under(records, pid) - Int(records[at].pin is not none)
+
+  count_differs_at(
+    records,
+    at,
+    record => record.pin is not none and record.is_below(pid),
+    record => record.pin is not none and record.line.has(pid),
+  )
+}
