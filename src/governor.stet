@@ -32,13 +32,36 @@ pub type Governor {
   outbox: List<Notice>,
   outbox_size: Size = 0,
   last_pid: Int = 0,
+
+  // The founder of every branch that was ever condemned.
+  condemned: ProofOnly<List<Int>> = proof_only([]),
 }
+  // A condemned branch gains no new members.
+  claim every pub method {
+    every slot, held in @processes.slots {
+      if descends_from_any(held, old @condemned) { (old @processes.slots).get(slot) == some(held) }
+    }
+  }
+
+  // Nothing outside a condemned branch is ended. An exit is the process's own doing.
+  claim every pub method except [exit] {
+    every slot, held in old @processes.slots {
+      if held is not none and not descends_from_any(held, old @condemned) {
+        @processes.slots.get(slot) == some(held)
+      }
+    }
+  }
+
+  // Only a review condemns, and that's never taken back.
+  claim every pub method except [review] { @condemned == old @condemned }
+
   // A process is under a record exactly if it descends from the record's founder, whoever has
   // exited.
   claim are_at_home(@processes.slots, @tree)
   claim are_residents_counted(@processes.slots, @tree.records)
   claim are_pids_spent(@processes.slots, @tree.records, @last_pid)
   claim are_pinned(@cases, @open_cases, @tree.records)
+  claim @next_to_reap < max(@processes.slots.size, 1)
 
   // A record's numbers of members and of ordinary slots are those of its founder's whole family.
   claim are_members_counted(@processes.slots, @processes.reserved_slots(), @tree.records)
@@ -48,6 +71,13 @@ pub type Governor {
   claim lineage.holder_count(@tree.records)
     == @processes.slots.count(held => held is not none) + @open_cases
   claim @open_cases <= @cases.size and @condemned_cases == condemned_count(@cases, @open_cases)
+
+  // A condemned branch's case stays open until its last member has gone.
+  claim are_marked(@cases, @open_cases, @tree.records, @condemned)
+  claim every founder in @condemned {
+    founder <= @last_pid
+      and (family_size(@processes.slots, founder) == 0 or has_case(@tree.records, founder))
+  }
 
 // This is the only function here that allocates.
 pub fn Governor.new(slots: Size, reserved: Size, max_depth: Size = 64) -> Governor {
@@ -98,6 +128,7 @@ pub fn Governor.fork(edit self, parent: Slot, program: Program, now: Duration) -
 
   @outbox_size = 0
   Process { home, is_login, line, .. } = @processes.at(parent)
+  proof condemned_if_under_case(self, parent)
   if @condemned_case(home) is some(index) {
     @cases[index].denied += 1
     return :denied
@@ -135,6 +166,7 @@ pub fn Governor.exit(edit self, slot: Slot, now: Duration) {
 pub fn Governor.review(edit self, now: Duration) {
   claim never allocates
   claim @processes == old @processes
+  claim (old @condemned).is_prefix_of(@condemned)
 
   @outbox_size = 0
   @close_empty_cases(now)
@@ -145,6 +177,7 @@ pub fn Governor.review(edit self, now: Duration) {
   // Closing a case moves the last one into its place.
   for index in reverse 0..@open_cases {
     invariant index <= @open_cases
+    invariant (old @condemned).is_prefix_of(@condemned)
 
     Case { branch, shape, is_condemned, .. } = @cases[index]
     if is_condemned { continue }
@@ -182,10 +215,29 @@ pub fn Governor.reap(edit self, now: Duration) -> Slot? {
     @processes == old @processes
   }
 
+  // It only gives up when none of them is left.
+  claim if result is none {
+    every slot in 0..@processes.slots.size {
+      not descends_from_any(@processes.slots[slot], @condemned)
+    }
+  }
+
   @outbox_size = 0
-  for _ in 0..@processes.slots.size {
+  spec first = @next_to_reap
+  spec size = @processes.slots.size
+  for _step in 0..@processes.slots.size {
+    invariant @processes == old @processes and @condemned == old @condemned
+    invariant size == 0
+      or @next_to_reap == if first + _step < size { first + _step } else { first + _step - size }
+    invariant every seen in 0..size {
+      if first <= seen < first + _step or seen + size < first + _step {
+        not descends_from_any(@processes.slots[seen], @condemned)
+      }
+    }
+
     slot = u32(@next_to_reap)
     @next_to_reap = (@next_to_reap + 1) % @processes.slots.size
+    proof condemned_if_under_case(self, slot)
     if @processes.slots[slot] is some(process) and @condemned_case(process.home) is some(index) {
       @cases[index].ended += 1
       @exit(slot, now)
@@ -206,12 +258,14 @@ fn Governor.create(
   now: Duration,
 ) -> Slot? {
   proved require @tree.is_home_of(parent, ancestors) and every pid in ancestors { pid <= @last_pid }
+  proved require every founder in @condemned { not ancestors.has(founder) }
   claim (result is not none) == (old @processes).has_room(is_login)
   claim is_only_change(old @processes.slots, @processes.slots, filled: result)
   claim if result is some(slot) {
     @processes.slots[slot] is some(child)
       and child.is_login == is_login
       and child.line == ancestors + [child.pid]
+      and not descends_from_any(child, @condemned)
   }
 
   if not @processes.has_room(is_login) { return none }
@@ -239,9 +293,7 @@ fn Governor.book_turn(edit self, index: Size, home: Branch, now: Duration) -> Du
 
 // Whether a process is, or descends from, the founder of a condemned branch.
 spec fn Governor.is_condemned(self, slot: Slot) -> Bool {
-  @processes.slots.get(slot) is some(some(process)) and any i in 0..@open_cases {
-    @cases[i].is_condemned and process.line.has(@tree.records[@cases[i].branch].founder.pid)
-  }
+  slot < @processes.slots.size and descends_from_any(@processes.slots[slot], @condemned)
 }
 
 spec fn Governor.is_around(self, index: Int, home: Branch) -> Bool {
@@ -451,7 +503,7 @@ fn Governor.examine(self, branch: Branch, shape: Shape, now: Duration) -> Findin
 // A branch that was slowed for another reason, and turns out to copy itself, starts afresh.
 fn Governor.open_case(edit self, branch: Branch, shape: Shape, now: Duration) {
   proved require @tree.is_branch(branch)
-  proved require if @tree.records[branch].pin is some(i) { not @cases[i].is_condemned }
+  proved require not @condemned.has(@tree.records[branch].founder.pid)
 
   pin = @tree.at(branch).pin
   if pin is none and @open_cases == @cases.size { return }
@@ -467,9 +519,12 @@ fn Governor.open_case(edit self, branch: Branch, shape: Shape, now: Duration) {
 
 fn Governor.condemn(edit self, index: Size, now: Duration) {
   proved require index < @open_cases and not @cases[index].is_condemned
+  claim @condemned == old @condemned + [@tree.records[@cases[index].branch].founder.pid]
 
   @cases[index].is_condemned = true
   @condemned_cases += 1
+  @condemned = proof_only(@condemned + [@tree.records[@cases[index].branch].founder.pid])
+  proof lineage.founders_differ(@tree, @cases[index].branch)
   @announce(:condemned, index, now)
 }
 
@@ -483,6 +538,7 @@ fn Governor.close_empty_cases(edit self, now: Duration) {
 
 fn Governor.close_case(edit self, index: Size, change: Change, now: Duration) {
   proved require index < @open_cases
+  proved require not @cases[index].is_condemned or @tree.records[@cases[index].branch].live == 0
   claim @open_cases == old @open_cases - 1
 
   @announce(change, index, now)
@@ -527,6 +583,10 @@ spec fn is_only_change(before: [Process?], after: [Process?], filled: Slot?) -> 
 
 spec fn is_in_family(held: Process?, founder: Int) -> Bool {
   held is some(process) and process.line.has(founder)
+}
+
+spec fn descends_from_any(held: Process?, founders: [Int]) -> Bool {
+  any founder in founders { is_in_family(held, founder) }
 }
 
 // How many of these slots are held by a founder and its descendants.

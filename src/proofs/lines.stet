@@ -203,3 +203,16 @@ pub proof fn ancestors_are_older(tree: Lineage, branch: Branch) {
   require tree.is_branch(branch)
   claim every pid in tree.records[branch].line { pid <= tree.records[branch].founder.pid }
 }
+
+pub proof fn founders_differ(tree: Lineage, branch: Branch) {
+  require tree.is_branch(branch)
+
+  spec records = tree.records
+  claim every b in 0..records.size {
+    if records[b].is_linked and b != branch {
+      records[b].founder.pid != records[branch].founder.pid
+    }
+  }
+
+  walk_up(tree, branch)
+}

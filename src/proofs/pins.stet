@@ -65,11 +65,7 @@ pub proof fn pins_apart_from_own(tree: Lineage, branch: Branch) {
   claim pins_below(records, pid) == records[branch].pins - Int(records[branch].pin is not none)
 
   walk_up(tree, branch)
-  prove every b in 0..records.size {
-    if records[b].is_linked and b != branch { records[b].founder.pid != pid }
-  } by {
-    step_up(records, tree.unused.is_taken, b)
-  }
+  founders_differ(tree, branch)
 
   count_differs_at_record(records, branch, pid)
 }
