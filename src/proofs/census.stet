@@ -52,12 +52,16 @@ spec fn condemned_count(cases: [Case], open: Int) -> Int {
 // Only the tallies and the turns may differ.
 spec fn are_same_cases(before: [Case], after: [Case]) -> Bool {
   after.size == before.size and every i in 0..after.size {
-    after[i].branch == before[i].branch and after[i].is_condemned == before[i].is_condemned
+    after[i].branch == before[i].branch
+      and after[i].is_condemned == before[i].is_condemned
+      and after[i].strikes == before[i].strikes
+      and after[i].inner_cases_ended == before[i].inner_cases_ended
   }
 }
 
 proof fn same_cases_count(before: [Case], after: [Case], open: Int) {
-  require are_same_cases(before, after), 0 <= open <= after.size
+  require after.size == before.size, 0 <= open <= after.size
+  require every i in 0..open { after[i].is_condemned == before[i].is_condemned }
   claim condemned_count(after, open) == condemned_count(before, open)
 }
 
