@@ -49,6 +49,11 @@ spec fn condemned_count(cases: [Case], open: Int) -> Int {
   cases[..open].count(case => case.is_condemned)
 }
 
+proof fn none_is_condemned(cases: [Case], open: Int) {
+  require 0 <= open <= cases.size, condemned_count(cases, open) == 0
+  claim every i in 0..open { not cases[i].is_condemned }
+}
+
 // Only the tallies and the turns may differ.
 spec fn are_same_cases(before: [Case], after: [Case]) -> Bool {
   after.size == before.size and every i in 0..after.size {
