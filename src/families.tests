@@ -17,10 +17,18 @@ const common = """
 
 data Run { script: Script, history: History }
 
-fn run(text: Str, seed: u64 = 1) -> Run {
+// The report calls a process innocent if no branch around it was condemned, rightly or not. So each
+// test says which programs are runaways, and no other may found a condemned branch.
+fn run(text: Str, runaways: [Str] = []) -> Run {
   parsed = script.parse("{text}\n{common}".replace(";", "\n"))
-  history = machine.run(parsed, seed)
+  history = machine.run(parsed, seed: 1)
   expect history.innocent.all(tally => tally.ended == 0)
+  for (_, entry) in history.timeline {
+    if entry is :notice(notice, _) and notice.change is :condemned {
+      expect runaways.has(parsed.programs[notice.founder.program].name)
+    }
+  }
+
   Run { script: parsed, history }
 }
 
@@ -43,7 +51,10 @@ fn Run.branches(self, change: Change) -> List<Text> {
 fn Run.is_untouched(self, names: [Str]) -> Bool {
   names.all(name => {
     tally = @tally(name)
-    tally.started > 0 and tally.finished == tally.started and tally.waited == 0s
+    tally.started > 0
+      and tally.finished == tally.started
+      and tally.waited == 0s
+      and @guilty_tally(name) == Tally {}
   })
 }
 
@@ -87,12 +98,15 @@ test "a steady family is judged as a whole, even after whatever started it has e
 }
 
 // The shell starts the suspect between an editor and a build, so it has pid 3.
-fn run_beside_innocents(suspect: Str) -> Run {
-  run("""
-    at 0s start shell
-    program shell; fork editor; fork suspect; work 2s; fork make; wait; end
-    program suspect; {suspect}
-    """)
+fn run_beside_innocents(suspect: Str, runaways: [Str] = ["suspect"]) -> Run {
+  run(
+    """
+      at 0s start shell
+      program shell; fork editor; fork suspect; work 2s; fork make; wait; end
+      program suspect; {suspect}
+      """,
+    runaways,
+  )
 }
 
 fn Run.has_spared_innocents(self) -> Bool {
@@ -118,19 +132,20 @@ test "a self-copying family is ended whole, however it goes about it" {
 }
 
 test "bombs that one shell starts are ended separately" {
-  result = run_beside_innocents("repeat 5; fork bomb; work 300ms; end; wait; end")
+  result =
+    run_beside_innocents("repeat 5; fork bomb; work 300ms; end; wait; end", runaways: ["bomb"])
   expect result.branches(:condemned).size == 5
   expect result.is_untouched(["suspect"]) and result.has_spared_innocents()
 }
 
 test "a bomb is ended even if it has filled the table, which doesn't keep the owner out" {
-  result = run("slots 12; reserve 2; at 0s start bomb; at 8s login editor")
+  result = run("slots 12; reserve 2; at 0s start bomb; at 8s login editor", runaways: ["bomb"])
   expect result.history.timeline.any(((_, entry)) => entry is :login(_, some(0)))
   expect result.branches(:condemned) == ["bomb[1] copying"] and result.is_untouched(["editor"])
 }
 
 test "the owner's own bomb leaves the reserve for the next login" {
-  result = run("slots 12; reserve 2; at 0s login bomb; at 8s login editor")
+  result = run("slots 12; reserve 2; at 0s login bomb; at 8s login editor", runaways: ["bomb"])
   expect result.is_untouched(["editor"])
 }
 
@@ -150,7 +165,10 @@ test "a loop that leaks children is ended when it has filled the table" {
 }
 
 test "a loop that starts bombs is ended with them" {
-  result = run_beside_innocents("repeat; fork bomb; work {each(1ms, 200ms, 1s)}; end; end")
+  result = run_beside_innocents(
+    "repeat; fork bomb; work {each(1ms, 200ms, 1s)}; end; end",
+    runaways: ["suspect", "bomb"],
+  )
   expect result.branches(:condemned).has("suspect[3] spawning")
   expect result.history.stopped_at < 5m and result.tally("editor").finished == 1
   expect result.tally("make").finished == 1
@@ -158,10 +176,13 @@ test "a loop that starts bombs is ended with them" {
 
 test "a shell that keeps running commands isn't blamed for its leaking children" {
   leaks = each(1, 2, 6)
-  result = run("""
-    stop 10m; at 0s start shell
-    program shell; repeat {leaks}; fork leak; end; repeat; fork as; work 200ms; end; end
-    """)
+  result = run(
+    """
+      stop 10m; at 0s start shell
+      program shell; repeat {leaks}; fork leak; end; repeat; fork as; work 200ms; end; end
+      """,
+    runaways: ["leak"],
+  )
 
   expect result.guilty_tally("leak").ended == leaks and result.guilty_tally("shell") == Tally {}
 }
@@ -193,19 +214,26 @@ fn pyramid(levels: Int, width: Int) -> Text {
 }
 
 test "a family that jams the table without copying itself is ended, and its neighbors aren't" {
-  result =
-    run_beside_innocents(each(pyramid(20, 2), pyramid(5, 4), pyramid(4, 10), pyramid(2, 100)))
-  expect result.history.stopped_at < 5m
+  levels = List.filled_by(20, level => "level{level}")
+  result = run_beside_innocents(
+    each(pyramid(20, 2), pyramid(5, 4), pyramid(4, 10), pyramid(2, 100)),
+    runaways: levels.map(name => name[..]),
+  )
+
+  expect result.history.stopped_at < 5m and not result.branches(:condemned).is_empty()
   expect ["shell", "editor", "make"].all(name => result.tally(name).finished == 1)
 }
 
 test "a leak that's too slow to notice is ended once it has filled the table" {
-  result = run("""
-    stop 3h; at 0s start shell
-    program shell; fork drip; fork idle-long; wait; end
-    program drip; repeat; fork idle-long; work 5s; end; end
-    program idle-long; work 2h; end
-    """)
+  result = run(
+    """
+      stop 3h; at 0s start shell
+      program shell; fork drip; fork idle-long; wait; end
+      program drip; repeat; fork idle-long; work 5s; end; end
+      program idle-long; work 2h; end
+      """,
+    runaways: ["drip"],
+  )
 
   expect result.branches(:condemned) == ["drip[2] spreading"] and result.is_untouched(["shell"])
 }
@@ -221,12 +249,15 @@ test "many builds that nearly fill the table between them aren't ended" {
 
 test "a busy shell and its editor outlive a slow runaway that fills the table" {
   runaway = each("repeat; fork daemon; work 5s; end; end", "work 5s; fork drip; wait; end")
-  result = run("""
-    slots {each(64, 1024)}; stop 2h; at 0s start shell
-    program shell; fork daemon; fork drip; repeat; fork as; work 7s; end; end
-    program drip; {runaway}
-    program daemon; work 24h; end
-    """)
+  result = run(
+    """
+      slots {each(64, 1024)}; stop 2h; at 0s start shell
+      program shell; fork daemon; fork drip; repeat; fork as; work 7s; end; end
+      program drip; {runaway}
+      program daemon; work 24h; end
+      """,
+    runaways: ["drip"],
+  )
 
   [condemned] = result.branches(:condemned) else panic("one branch is condemned")
   expect condemned.starts_with("drip[") and result.branches(:slowed) == [condemned]
@@ -235,12 +266,15 @@ test "a busy shell and its editor outlive a slow runaway that fills the table" {
 
 // The server's children are started at once, and the shell fills the rest of the table later.
 fn run_old_server(age: Duration) -> Run {
-  run("""
-    slots 64; stop {age + 5m}; at 0s start shell
-    program shell; fork server; work {age}; repeat 24; fork daemon; work 3s; end; wait; end
-    program server; repeat 30; fork daemon; work 3s; end; work {age}; fork daemon; wait; end
-    program daemon; work 24h; end
-    """)
+  run(
+    """
+      slots 64; stop {age + 5m}; at 0s start shell
+      program shell; fork server; work {age}; repeat 24; fork daemon; work 3s; end; wait; end
+      program server; repeat 30; fork daemon; work 3s; end; work {age}; fork daemon; wait; end
+      program daemon; work 24h; end
+      """,
+    runaways: ["server"],
+  )
 }
 
 test "a branch that holds half is blamed only if it, or one around it, took half of late" {

@@ -70,10 +70,10 @@ table Line   | text: Str {
   wait       | "wait"
 }
 
-test "whatever the programs do, the owner gets in and no innocent is ended" (
+test "whatever the programs do, the owner gets in, and a quiet family beside them is spared" (
   lines: List<(Name, Line, Name)>,
 ) {
-  var text = "slots 50; reserve 1; stop 25s; at 0s start a; at 1s start b; at 9s login owner"
+  var text = "slots 50; reserve 1; stop 25s; at 0s start editor; at 0s start a; at 1s start b; at 9s login owner"
   for name in Name.all {
     text.add("; program {name}; work 100ms")
     for (program, line, child) in lines {
@@ -83,7 +83,12 @@ test "whatever the programs do, the owner gets in and no innocent is ended" (
     text.add("; end")
   }
 
-  history = simulate_text("{text}; program owner; work 1s; end")
-  expect history.innocent[4].finished == 1
+  text.add("; program owner; work 1s; end; program editor; fork spell; work 20s; wait; end")
+  history = simulate_text("{text}; program spell; work 20s; end")
+
+  // These three are innocent by what they do, whatever the governor concludes.
+  expect history.innocent[4..].map(tally => tally.finished) == [1, 1, 1]
+
+  // The machine keeps its own account of who descends from a condemned founder.
   expect history.innocent.all(tally => tally.ended == 0)
 }
