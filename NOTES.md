@@ -1,6 +1,9 @@
 # Notes
 
 ## Open questions
+- **Should a build be ended to make room while a runaway holds far more of the table?** The rules allow it, so here it is. In the last tests of src/families.tests, a slow leak holds 924 of 1,016 slots, and a build that was slowed as it started takes the other 92. The build already has its ten strikes, so it's ended at once, and the leak three minutes later.
+- **Should a shell be spared when its leak fills the table without holding half of it?** Here it isn't, since the shell is then the smallest branch that holds half. That can only happen when other work holds over half of the table.
+- **Should a loop be ended if it keeps starting bombs, but too slowly to be slowed itself?** Here only its bombs are, one after another, since the rule of three is only for a slowed branch. On a small table that can keep everyone else short of room for as long as the loop runs.
 - **Should a branch that's slowed for a full table be spared if a smaller one inside it comes to hold half afterwards?** Here the blame is settled when it's slowed, since the ticket keeps the strikes as they were. So a shell that's slowed while its leak holds just under half can still be ended with it.
 - **What should become of an old branch that holds half, when it's a branch around it that took half of late?** Here it's slowed, as the ticket says. But if its own growth in the last hours is under a quarter of the table, the next review finds that faded and releases it. So it's never ended, and the report shows it slowed and released every second for as long as it asks.
 - **Do a login's reserved slots count toward the 16th that gets a branch condemned for room?** The ticket says a 16th of the ordinary slots, "as it is today", but reserved ones were counted then. Here they aren't, since ending a login that holds only those would make no room.
@@ -22,6 +25,7 @@
 - A login takes an ordinary slot if there is one.
 - The children of a login count as part of it. They're governed like any others, and while they're slowed they can't take reserved slots.
 - Growth of under 8 processes is never held against a branch. So nobody is blamed for a full table if the smallest branch that holds half grew by less than that in the last hours.
+- A child answers for its own growth once it's 10 s old, or has a quarter of its parent's branch or half of that branch's growth. So beside a runaway, a small new build can get its shell slowed for a few seconds.
 - While a branch, or one in it, is slowed, it isn't blamed for a full table, and what it took isn't held against the branches in it.
 - If many small or very slow families fill the table between them, nobody is blamed. The reserve still lets the owner in.
 - The slowed branches share a pace of a 32nd of the room each second, with at least one fork a second each. A branch's founder has a second queue, at the same pace.

@@ -313,3 +313,40 @@ test "a login that holds no ordinary slot isn't ended to make room" {
   expect result.branches(:slowed) == ["repair[49] spawning"]
   expect result.branches(:condemned).is_empty() and result.tally("repair").finished == 1
 }
+
+// The next three are harms that the rules allow. Each is an open question in NOTES.md.
+
+test "a build that's slowed when a slow leak fills the table is ended first, though it's smaller" {
+  result = run(
+    """
+      stop 40m; at 0s start drip; at 30m start wide
+      program drip; repeat; fork idle; work 2s; end; end
+      program wide; repeat 300; wait 119; fork job; end; wait; end
+      program job; work 2m; end
+      """,
+    runaways: ["drip", "wide"],
+  )
+
+  expect result.branches(:condemned) == ["wide[902] spawning", "drip[1] spreading"]
+}
+
+test "a shell is ended with its leak, if the leak fills the table without holding half of it" {
+  result = run(
+    """
+      slots 64; stop 10m; at 0s start init; at 2m start shell
+      program init; repeat 20; fork idle; work 5s; end; end
+      program shell; fork editor; repeat 10; fork idle; work 3s; end; fork drip
+        repeat; fork as; work 1s; end; end
+      program drip; repeat; fork idle; work 5s; end; end
+      """,
+    runaways: ["shell"],
+  )
+
+  expect result.branches(:condemned) == ["shell[22] spreading"]
+}
+
+test "a loop that starts bombs slowly is never ended, though its bombs are" {
+  result =
+    run("at 0s start loop; program loop; repeat; fork bomb; work 5s; end; end", runaways: ["bomb"])
+  expect result.branches(:condemned).size > 50 and result.tally("loop").started == 1
+}

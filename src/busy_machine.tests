@@ -1,0 +1,197 @@
+// A shell, an editor and a build on a generated machine that already has daemons, with or without a
+// runaway. Who is innocent comes from the script, and not from what the governor concludes.
+import ./governor { Notice }
+import ./machine { History }
+import ./script { Script }
+
+table Runaway  | steps: Str {
+  bomb         | "fork suspect; fork suspect"
+  waiting_bomb | "fork suspect; fork suspect; wait"
+  looping_bomb | "repeat; fork suspect; end"
+  chain        | "fork suspect; wait"
+  fast_leak    | "repeat; fork junk; work 10ms; end"
+  slow_leak    | "repeat; fork junk; work 2s; end"
+  orphans      | "repeat; fork detach; wait; end"
+  bomb_starter | "repeat; fork bomb; work 500ms; end"
+}
+
+table Pace | gap: Duration {
+  burst    | 1ms
+  quick    | 200ms
+  slow     | 2s
+}
+
+table Age | span: Duration {
+  new     | 2s
+  settled | 1m
+  ancient | 10h
+}
+
+table Job | work: Str {
+  short   | "50ms..200ms"
+  medium  | "1s..3s"
+  long    | "20s..40s"
+}
+
+type Daemons = Int where 0 <= it <= 60
+type Width = Int where 1 <= it <= 16
+type Delay = Int where 0 <= it <= 120
+type Spare = Int where 1 <= it <= 60
+
+data Home {
+  daemons: Daemons,
+  daemon_pace: Pace,
+  age: Age,  // How long the daemons have been running when the shell starts.
+  is_shell_under_init: Bool,
+  command_pace: Pace,
+  width: Width,  // How many jobs the build runs at once. Each is two processes.
+  job: Job,
+  build_delay: Delay,  // These are seconds after the shell's start.
+  runaway_delay: Delay,
+  seed: u64,
+}
+
+fn Home.build_size(self) -> Int { 1 + 2 * @width }
+
+// The most slots that innocent work can need. The seven are init, the shell, the editor, a command
+// for each of those two, and the two processes that start the build and the runaway.
+fn Home.demand(self) -> Int { @daemons + @build_size() + 7 }
+
+fn Home.script(self, ordinary: Int, runaway: Runaway?) -> Text {
+  start = @daemon_pace.gap * @daemons + @age.span
+  daemons = "fork daemon; work {@daemon_pace.gap}; ".repeat(@daemons)
+  """
+    slots {ordinary + 2}; reserve 2; stop {(start + 15m).ms()}ms; at 0s start init
+    {if @is_shell_under_init { "" } else { "at {start.ms()}ms start shell" }}
+    at {(start + 100s).ms()}ms login owner
+    program init; {daemons} work {@age.span}; {if @is_shell_under_init { "fork shell" } else { "" }}
+      work 100h; end
+    program shell; fork editor; fork start-build
+      {if runaway is none { "" } else { "fork start-runaway" }}
+      repeat 100; fork command; work {@command_pace.gap.ms() + 10}ms; end; end
+    program editor; repeat 20; work 10s; fork command; wait; end; end
+    program start-build; work {@build_delay * 1000 + 1}ms; fork make; wait; end
+    program make; repeat {3 * @width}; wait {@width - 1}; fork cc; end; wait; end
+    program cc; fork cc1; wait; end
+    program cc1; work {@job.work}; end
+    program start-runaway; work {@runaway_delay * 1000 + 1}ms; fork suspect; end
+    program suspect; {runaway?.steps else ""}; end
+    program bomb; fork bomb; fork bomb; end
+    program detach; fork junk; end
+    program junk; work 100h; end
+    program daemon; work 100h; end
+    program command; work 5ms; end
+    program owner; work 1s; end
+    """
+}
+
+data Run { script: Script, history: History, has_runaway: Bool }
+
+fn Home.run(self, ordinary: Int, runaway: Runaway?) -> Run {
+  parsed = script.parse(@script(ordinary, runaway).replace(";", "\n"))
+  Run { script: parsed, history: machine.run(parsed, @seed), has_runaway: runaway is not none }
+}
+
+fn Run.name_of(self, notice: Notice) -> Str { @script.programs[notice.founder.program].name }
+
+fn Run.notices(self) -> List<Notice> {
+  @history.timeline.filter_map(((_, entry)) => {
+    :notice(notice, _) = entry else return none
+    notice
+  })
+}
+
+fn Run.condemned(self) -> List<Text> {
+  @notices().filter(notice => notice.change is :condemned).map(notice => "{@name_of(notice)}")
+}
+
+// Five minutes are enough for the shell and the build to finish afterwards.
+fn Run.has_ended_runaway_in_time(self) -> Bool {
+  @history.timeline.any(((at, entry)) => {
+    :notice(notice, _) = entry else return false
+    notice.change is :condemned and @name_of(notice) == "suspect" and at <= @script.stop - 5m
+  })
+}
+
+fn Run.number(self, name: Str) -> Size {
+  @script.programs.find_where(code => code.name == name) else panic("no {name}")
+}
+
+fn Run.finished(self, name: Str) -> Int { @history.innocent[@number(name)].finished }
+
+fn Run.is_in_condemned_branch(self, name: Str) -> Bool {
+  @history.guilty[@number(name)].started > 0
+}
+
+fn Run.has_finished_build(self, home: Home) -> Bool {
+  @finished("make") == 1 and @finished("cc1") == 3 * home.width
+}
+
+fn Run.has_finished_session(self) -> Bool { @finished("shell") == 1 and @finished("editor") == 1 }
+
+// However crowded the machine is, innocent work is only blamed in the ways that README.md owns up
+// to.
+fn Run.check_blame(self, home: Home, ordinary: Int) {
+  expect @finished("owner") == 1
+  for notice in @notices() {
+    name = @name_of(notice)
+    if name is "suspect" | "bomb" { continue }
+    match notice.case.shape {
+      :copying => panic("{name} doesn't copy itself")
+      // Beside a runaway, a young build can be too small a part of the shell to answer for itself.
+      :spawning if name == "shell" => expect @has_runaway and notice.change is not :condemned
+      :spawning => expect name is "make" | "init"
+      :spreading => expect home.demand() * 2 >= ordinary and name is not "editor" | "cc"
+    }
+
+    if notice.change is :condemned { expect notice.room == 0 and notice.live * 16 >= ordinary }
+  }
+}
+
+test "work that fits is never ended or short of room, however full the machine is" (
+  home: Home,
+  spare: Spare,
+) {
+  result = home.run(home.demand() + spare, none)
+  result.check_blame(home, home.demand() + spare)
+  expect result.condemned().is_empty()
+  expect result.has_finished_session() and result.has_finished_build(home)
+  expect result.history.innocent.all(tally => tally.refused == 0)
+}
+
+test "if innocent work needs under half of the table, a runaway is ended and the shell isn't" (
+  home: Home,
+  runaway: Runaway,
+  spare: Spare,
+) {
+  ordinary = 2 * home.demand() + spare
+  result = home.run(ordinary, runaway)
+  result.check_blame(home, ordinary)
+  expect not result.is_in_condemned_branch("shell") and not result.is_in_condemned_branch("editor")
+
+  // A wide build that's still growing when the table fills may be taken for a leak.
+  is_build_ended = result.is_in_condemned_branch("make")
+  expect not is_build_ended or home.build_size() * 16 >= ordinary
+
+  // So may init, if it's still starting its daemons.
+  if home.is_shell_under_init or home.age is :ancient or (home.daemons + 1) * 16 < ordinary {
+    expect not result.is_in_condemned_branch("daemon")
+  }
+
+  // If each new bomb holds half of the table, it's blamed alone, and the next takes its place.
+  if runaway is :bomb_starter and not result.has_ended_runaway_in_time() {
+    expect result.condemned().count(name => name == "bomb") >= 10
+    return
+  }
+
+  expect result.has_ended_runaway_in_time() and result.has_finished_session()
+  expect is_build_ended or result.has_finished_build(home)
+}
+
+test "on a crowded machine, innocent work is only ended to make room in a full table" (
+  home: Home,
+  runaway: Runaway,
+  spare: Spare,
+) {
+  home.run(home.demand() + spare, runaway).check_blame(home, home.demand() + spare)
+}
