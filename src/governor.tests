@@ -5,7 +5,7 @@ import random
 data Person { line: List<Int>, program: Program, is_login: Bool }
 
 // A birth is a change of 1 to each branch in its line, and a death is a change of -1.
-data Event { at: Duration, line: List<Int>, change: Int }
+data Event { at: Duration, line: List<Int>, program: Program, change: Int }
 
 type World {
   slots: Size,
@@ -22,6 +22,7 @@ type World {
   denied: Int = 0,
   ended: Int = 0,
   blamed_for_table: Int = 0,
+  blamed_for_growth: Int = 0,
   spawners_condemned: Int = 0,
 }
 
@@ -43,12 +44,12 @@ fn World.add(edit self, slot: Slot, ancestors: [Int], program: Program, is_login
   Process { pid, home, .. } = @governor.processes.at(slot)
   if @governor.tree.at(home).founder.pid != pid { @too_deep.add(pid) }
   @people[slot] = Person { line: ancestors + [pid], program, is_login }
-  @events.push(Event { at: @now, line: ancestors + [pid], change: 1 })
+  @events.push(Event { at: @now, line: ancestors + [pid], program, change: 1 })
 }
 
 fn World.remove(edit self, slot: Slot) {
   person = @people.swap_remove(slot) else panic("the slot is in use")
-  @events.push(Event { at: @now, line: person.line, change: -1 })
+  @events.push(Event { at: @now, line: person.line, program: person.program, change: -1 })
 }
 
 fn World.exit(edit self, slot: Slot) {
@@ -78,6 +79,7 @@ fn World.fork(edit self, slot: Slot) {
   }
 
   answer = @governor.fork(slot, program, @now)
+  @check_blame_for_growth(parent)
   @check_blame_for_table(parent)
   @read_notices()
   expect (answer is :denied) == @is_condemned(parent)
@@ -139,6 +141,46 @@ fn World.check_blame_for_table(edit self, asker: Person) {
   }
 }
 
+// How many of a branch's events are of some kind, if each counts half as much for every ten seconds
+// of its age. The governor's clock has tenths of a second.
+fn World.recent(self, founder: Int, is_counted: fn(Event) -> Bool) -> F64 {
+  @events
+    .filter(event => event.line.has(founder) and is_counted(event))
+    .sum(event => F64(0.5).pow(F64(@now / 100ms - event.at / 100ms) / 100.0))
+}
+
+// The counts are rounded, and each fading loses a little.
+fn is_close(count: Int, exact: F64) -> Bool { (F64(count) - exact).abs() < 1.0 }
+
+fn World.check_evidence(self, notice: Notice) {
+  Founder { pid, program } = notice.founder
+  births = @recent(pid, event => event.change > 0)
+  deaths = @recent(pid, event => event.change < 0)
+  copies = @recent(
+    pid,
+    event => event.change > 0 and event.program == program and event.line.last() != pid,
+  )
+  expect is_close(notice.counts.births, births) and is_close(notice.counts.deaths, deaths)
+  expect is_close(notice.counts.copies, copies) and is_close(notice.counts.growth, births - deaths)
+  expect notice.room == @ordinary_slots() - @people.count((slot, _) => slot >= @reserved)
+}
+
+// Checks that a branch that was just slowed for its growth is the asker's, and that its evidence
+// meets the rule. `check_evidence` checks that the evidence is true.
+fn World.check_blame_for_growth(edit self, asker: Person) {
+  [Notice { case, founder, counts, room, .. }] = @governor.notices() else return
+  if case.shape is :spreading { return }
+  expect asker.line.has(founder.pid) and counts.growth >= 8
+  if case.shape is :copying {
+    expect counts.copies >= 2 and counts.growth >= room / 16
+  } else {
+    expect asker.line.last_where(pid => not @too_deep.has(pid)) == founder.pid
+    expect counts.growth >= room / 4
+  }
+
+  @blamed_for_growth += 1
+}
+
 fn World.reap(edit self) {
   if @governor.reap(@now) is some(slot) {
     expect @is_condemned(@people[slot])
@@ -162,6 +204,7 @@ fn World.read_notices(edit self) {
   for notice in @governor.notices() {
     pid = notice.founder.pid
     expect notice.live == @people.count((_, person) => person.line.has(pid))
+    @check_evidence(notice)
     match notice.change {
       :slowed => @slowed_at[pid] = @now
       :released | :emptied => _ = @slowed_at.swap_remove(pid)
@@ -217,6 +260,7 @@ test "the reserve is kept, and exactly the condemned are denied and ended" (
 test "those random runs do get as far as condemning" {
   worlds = [u64(1), 2, 3, 4, 5].map(seed => run_world(seed, 64))
   expect worlds.sum(world => world.denied) > 100 and worlds.sum(world => world.ended) > 50
+  expect worlds.sum(world => world.blamed_for_growth) >= 5
 }
 
 // Lets some half seconds go by, with a review at each whole one.
@@ -308,4 +352,24 @@ test "a busy login is condemned for room only by the ordinary slots that it hold
   }
 
   expect world.people.has(login) == (free * 16 < ordinary)
+}
+
+// A shell has an old child, a large one and some small new ones. The old one's family is new too.
+fn shell_growth(large: Int, small: Int) -> Int {
+  var governor = Governor(1000, 1)
+  shell = governor.launch(0, false, 0s) else panic("there's room")
+  :born(server) = governor.fork(shell, 1, 0s) else panic("there's room")
+  for _ in 0..3 { _ = governor.fork(server, 2, 10m) }
+  :born(make) = governor.fork(shell, 3, 10m) else panic("there's room")
+  for _ in 1..large { _ = governor.fork(make, 4, 10m) }
+  for _ in 0..small { _ = governor.fork(shell, 5, 10m) }
+  governor.examine(governor.processes.at(shell).home, :spawning, 10m).growth
+}
+
+test shell_growth {
+  1, 20  => 21
+  8, 20  => 28
+  9, 20  => 20
+  50, 20 => 20
+  50, 0  => 0
 }
