@@ -66,31 +66,7 @@ proof fn unheld_children_add_up(records: [Record], n: Int) {
   if n > 0 {
     unheld_children_add_up(records, n - 1)
     prove records[n - 1].children == child_count(records, n - 1)
-    if records[n - 1].is_held() {
-      count_same(
-        records,
-        record => has_unheld_parent(records, record, n),
-        record => has_unheld_parent(records, record, n - 1),
-      )
-    } else {
-      count_of_either(
-        records,
-        record => has_unheld_parent(records, record, n),
-        record => has_unheld_parent(records, record, n - 1),
-        record => record.is_child_of(n - 1),
-      )
-    }
   }
-}
-
-proof fn count_of_either(
-  records: [Record],
-  either: fn(Record) -> Bool,
-  one: fn(Record) -> Bool,
-  other: fn(Record) -> Bool,
-) {
-  require every record in records { Int(either(record)) == Int(one(record)) + Int(other(record)) }
-  claim records.count(either) == records.count(one) + records.count(other)
 }
 
 // Give each record two coins for each holder, and have each unheld record take one from each of its

@@ -47,11 +47,6 @@ proof fn halves_after(before: [Record], after: [Record], changed: Int, ordinary:
   }
 
   claim are_halves_counted(after, ordinary)
-
-  prove every b in 0..after.size { after[b].halves >= halves_of(after, b, ordinary) } by {
-    prove before[b].halves >= halves_of(before, b, ordinary)
-    count_after(before, after, changed, record => record.is_half_of(b, ordinary))
-  }
 }
 
 // A bypass puts the child in the place of a record that held at least as much.
@@ -73,13 +68,6 @@ proof fn bypass_keeps_halves(
     before[child].slots <= before[gone].slots
   require every b in 0..after.size { b == gone or b == child or after[b].has_place_of(before[b]) }
   claim are_halves_counted(after, ordinary)
-
-  spec middle = before.with_item_at(gone, after[gone])
-  prove every b in 0..after.size { after[b].halves >= halves_of(after, b, ordinary) } by {
-    prove before[b].halves >= halves_of(before, b, ordinary)
-    count_after(before, middle, gone, record => record.is_half_of(b, ordinary))
-    count_after(middle, after, child, record => record.is_half_of(b, ordinary))
-  }
 }
 
 // A branch that holds half makes each one around it hold half too.
@@ -95,16 +83,8 @@ proof fn half_shows_above(tree: Lineage, inner: Branch, outer: Branch) {
 
   claim records[outer].halves > 0
 
-  walk_up(tree, inner)
   spec parent = records[inner].parent
-  if parent == outer {
-    count_range(records, record => record.is_half_of(outer, tree.ordinary_slots))
-    prove records[outer].halves >= halves_of(records, outer, tree.ordinary_slots)
-  } else {
-    prove fits_in_parent(records, inner, 0)
-    ancestors_are_older(tree, parent)
-    half_shows_above(tree, parent, outer)
-  }
+  if parent == outer {} else { half_shows_above(tree, parent, outer) }
 }
 
 // Whatever is inside a branch is inside its parent too.
@@ -119,12 +99,7 @@ pub proof fn inside_parent(tree: Lineage, inner: Branch, outer: Branch) {
     and records[inner].is_inside(records[records[outer].parent])
 
   walk_up(tree, inner)
-  walk_up(tree, outer)
-  walk_up(tree, records[outer].parent)
-  if inner != outer {
-    ancestors_are_older(tree, records[inner].parent)
-    inside_parent(tree, records[inner].parent, outer)
-  }
+  if inner != outer { inside_parent(tree, records[inner].parent, outer) }
 }
 
 spec fn keeps_halves(before: [Record], after: [Record]) -> Bool {

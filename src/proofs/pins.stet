@@ -30,13 +30,6 @@ proof fn pins_after(before: [Record], after: [Record], changed: Int) {
     pins_under(after, pid)
       == pins_under(before, pid) + if before[changed].line.has(pid) { change } else { 0 }
   }
-
-  prove every pid: Int {
-    pins_under(after, pid)
-      == pins_under(before, pid) + if before[changed].line.has(pid) { change } else { 0 }
-  } by {
-    count_after(before, after, changed, record => record.pin is not none and record.line.has(pid))
-  }
 }
 
 proof fn newborn_has_no_pins(records: [Record], is_taken: [Bool], pid: Int) {
@@ -46,8 +39,6 @@ proof fn newborn_has_no_pins(records: [Record], is_taken: [Bool], pid: Int) {
   }
 
   claim pins_under(records, pid) == 0
-
-  count_range(records, record => record.pin is not none and record.line.has(pid))
 }
 
 // Whether a record's founder descends from `pid`, and isn't that process itself.
@@ -65,23 +56,4 @@ pub proof fn pins_apart_from_own(tree: Lineage, branch: Branch) {
   claim pins_below(records, pid) == records[branch].pins - Int(records[branch].pin is not none)
 
   walk_up(tree, branch)
-  founders_differ(tree, branch)
-
-  count_differs_at_record(records, branch, pid)
-}
-
-proof fn count_differs_at_record(records: [Record], at: Int, pid: Int) {
-  require 0 <= at < records.size, records[at].founder.pid == pid, records[at].line.has(pid)
-  require every b in 0..records.size {
-    b == at or records[b].pin is none or records[b].founder.pid != pid
-  }
-
-  claim pins_below(records, pid) == pins_under(records, pid) - Int(records[at].pin is not none)
-
-  count_differs_at(
-    records,
-    at,
-    record => record.pin is not none and record.is_below(pid),
-    record => record.pin is not none and record.line.has(pid),
-  )
 }

@@ -103,20 +103,10 @@ spec fn is_only_move(before: [Record], after: [Record], moved: Int) -> Bool {
   }
 }
 
-// How a count changes, if the test gives the same answer for all but one record.
-proof fn count_after(before: [Record], after: [Record], changed: Int, test: fn(Record) -> Bool) {
-  require after.size == before.size, 0 <= changed < after.size
-  require every b in 0..after.size { b == changed or test(after[b]) == test(before[b]) }
-  claim after.count(test) - Int(test(after[changed]))
-    == before.count(test) - Int(test(before[changed]))
-}
-
 proof fn child_count_after(before: [Record], after: [Record], moved: Int, parent: Int) {
   require is_only_move(before, after, moved), 0 <= moved < after.size
   claim child_count(after, parent) - Int(after[moved].is_child_of(parent))
     == child_count(before, parent) - Int(before[moved].is_child_of(parent))
-
-  count_after(before, after, moved, record => record.is_child_of(parent))
 }
 
 spec fn is_unlinking(before: [Record], after: [Record], gone: Int) -> Bool {
@@ -144,22 +134,6 @@ proof fn unlinking_keeps_order(before: [Record], after: [Record], gone: Int) {
   require 0 <= gone < before.size, before[gone].is_linked
   require are_neighbors_agreed(before), are_in_order(before), is_unlinking(before, after, gone)
   claim are_neighbors_agreed(after) and are_in_order(after)
-
-  prove has_next(before, gone) and has_previous(before, gone)
-  prove every b in 0..after.size { has_first(after, b) } by { prove has_first(before, b) }
-  prove every b in 0..after.size { has_next(after, b) } by { prove has_next(before, b) }
-  prove every b in 0..after.size { has_previous(after, b) } by {
-    prove has_previous(before, b) and is_in_order(before, b, gone) and is_in_order(before, gone, b)
-  }
-
-  prove every a in 0..after.size {
-    every b in 0..after.size { is_in_order(after, a, b) }
-  } by {
-    prove is_in_order(before, a, b)
-      and is_in_order(before, gone, b)
-      and is_in_order(before, a, gone)
-      and has_next(before, a)
-  }
 }
 
 spec fn is_linking(before: [Record], after: [Record], added: Int, parent: Int) -> Bool {
@@ -192,19 +166,6 @@ proof fn linking_keeps_order(before: [Record], after: [Record], added: u32, pare
     are_in_order(before),
     is_linking(before, after, added, parent)
   claim are_neighbors_agreed(after) and are_in_order(after)
-
-  prove has_first(before, parent)
-  prove every b in 0..after.size { has_first(after, b) } by { prove has_first(before, b) }
-  prove every b in 0..after.size { has_next(after, b) } by { prove has_next(before, b) }
-  prove every b in 0..after.size { has_previous(after, b) } by { prove has_previous(before, b) }
-  prove every a in 0..after.size {
-    every b in 0..after.size { is_in_order(after, a, b) }
-  } by {
-    prove is_in_order(before, a, b) and has_previous(before, a) and has_previous(before, b)
-    if before[parent].first_child is some(first) {
-      prove is_in_order(before, a, first) and is_in_order(before, b, first)
-    }
-  }
 }
 
 proof fn no_children(records: [Record], parent: Int) {
@@ -212,14 +173,6 @@ proof fn no_children(records: [Record], parent: Int) {
   claim (records[parent].children == 0)
     == every b in 0..records.size { not records[b].is_child_of(parent) }
   claim (records[parent].children == 0) == (records[parent].first_child is none)
-
-  count_range(records, record => record.is_child_of(parent))
-  prove has_first(records, parent)
-  prove every b in 0..records.size {
-    if records[b].is_child_of(parent) { records[parent].first_child is not none }
-  } by {
-    prove has_previous(records, b)
-  }
 }
 
 spec fn Record.has_links_of(self, other: Record) -> Bool {
@@ -238,18 +191,7 @@ proof fn recount_keeps_lists(before: [Record], after: [Record]) {
   require every b in 0..after.size { after[b].has_links_of(before[b]) }
   claim are_lists_sound(after)
 
-  prove every b in 0..after.size { has_first(after, b) } by { prove has_first(before, b) }
-  prove every b in 0..after.size { has_next(after, b) } by { prove has_next(before, b) }
-  prove every b in 0..after.size { has_previous(after, b) } by { prove has_previous(before, b) }
-  prove every a in 0..after.size {
-    every b in 0..after.size { is_in_order(after, a, b) }
-  } by {
-    prove is_in_order(before, a, b) and has_next(before, a)
-  }
-
-  prove every b in 0..after.size { after[b].children == child_count(after, b) } by {
-    count_after(before, after, b, record => record.is_child_of(b))
-  }
+  prove every b in 0..after.size { after[b].children == child_count(after, b) }
 }
 
 // A walk along a list has the children of at most this rank still to visit.
@@ -258,25 +200,6 @@ spec fn is_still_to_visit(records: [Record], b: Int, next: Branch?) -> Bool {
     and next is some(n)
     and n < records.size
     and records[b].rank.value <= records[n].rank.value
-}
-
-proof fn first_is_first(records: [Record], parent: Int) {
-  require are_lists_sound(records), 0 <= parent < records.size
-  claim if records[parent].first_child is some(first) {
-    first < records.size and records[first].is_child_of(parent)
-  }
-
-  claim every b in 0..records.size {
-    if records[b].is_child_of(parent) { is_still_to_visit(records, b, records[parent].first_child) }
-  }
-
-  prove has_first(records, parent)
-  prove every b in 0..records.size {
-    if records[b].is_child_of(parent) { is_still_to_visit(records, b, records[parent].first_child) }
-  } by {
-    prove has_previous(records, b)
-    if records[parent].first_child is some(first) { prove is_in_order(records, b, first) }
-  }
 }
 
 proof fn next_is_next(records: [Record], child: u32) {
@@ -292,14 +215,9 @@ proof fn next_is_next(records: [Record], child: u32) {
       is_still_to_visit(records, b, records[child].next_sibling)
     }
   }
-
-  prove has_next(records, child)
-  prove every b in 0..records.size { is_in_order(records, child, b) }
 }
 
 pub proof fn children_are_counted(tree: Lineage, branch: Branch) {
   require tree.is_branch(branch)
   claim tree.records[branch].children == child_count(tree.records, branch)
-
-  prove are_children_counted(tree.records)
 }
