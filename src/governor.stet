@@ -70,20 +70,20 @@ pub type Governor {
   claim are_at_home(@processes.slots, @tree)
   claim are_residents_counted(@processes.slots, @tree.records)
   claim are_pids_spent(@processes.slots, @tree.records, @last_pid)
-  claim are_pinned(@cases, @open_cases, @tree.records)
-  claim @next_to_reap < max(@processes.slots.size, 1)
-  claim @outbox.size == @cases.size and @outbox_size <= @outbox.size
 
   // A record's numbers of members and of ordinary slots are those of its founder's whole family.
   claim are_members_counted(@processes.slots, @processes.reserved_slots(), @tree.records)
-
   claim @tree.ordinary_slots == @processes.ordinary_slots()
 
   // There are two records for each process and each case that there could be.
   claim @tree.records.size == 2 * (@processes.slots.size + @cases.size) + 1
   claim lineage.holder_count(@tree.records)
     == @processes.slots.count(held => held is not none) + @open_cases
+
+  claim are_pinned(@cases, @open_cases, @tree.records)
   claim @open_cases <= @cases.size and @condemned_cases == condemned_count(@cases, @open_cases)
+  claim @outbox.size == @cases.size and @outbox_size <= @outbox.size
+  claim @next_to_reap < max(@processes.slots.size, 1)
 
   // A condemned branch's case stays open until its last member has gone.
   claim are_marked(@cases, @open_cases, @tree.records, @condemned)

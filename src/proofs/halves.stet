@@ -29,6 +29,18 @@ pub spec fn fits_in_parent(records: [Record], b: Int, spare: Int) -> Bool {
     or (parent < records.size and records[b].slots + spare <= records[parent].slots)
 }
 
+// No branch beside the way up from `home` holds all of its parent's slots.
+pub spec fn has_slot_to_free(records: [Record], home: Branch) -> Bool {
+  home < records.size and every b in 0..records.size {
+    if records[b].is_linked
+        and records[b].parent < records.size
+        and records[home].is_inside(records[records[b].parent])
+        and not records[home].is_inside(records[b]) {
+      fits_in_parent(records, b, spare: 1)
+    }
+  }
+}
+
 // No record but one has become a half, and its parent has counted that.
 proof fn halves_after(before: [Record], after: [Record], changed: Int, ordinary: Int) {
   require are_halves_counted(before, ordinary), after.size == before.size, 0 <= changed < after.size
@@ -84,7 +96,24 @@ proof fn half_shows_above(tree: Lineage, inner: Branch, outer: Branch) {
   claim records[outer].halves > 0
 
   spec parent = records[inner].parent
-  if parent == outer {} else { half_shows_above(tree, parent, outer) }
+  if parent != outer { half_shows_above(tree, parent, outer) }
+}
+
+proof fn halves_show_above(tree: Lineage, outer: Branch) {
+  spec records = tree.records
+
+  require tree.is_branch(outer)
+
+  claim every b in 0..records.size {
+    if b != outer
+        and records[b].is_linked
+        and records[b].is_inside(records[outer])
+        and records[b].slots * 2 >= tree.ordinary_slots {
+      records[outer].halves > 0
+    }
+  } by {
+    half_shows_above(tree, u32(b), outer)
+  }
 }
 
 // Whatever is inside a branch is inside its parent too.
@@ -102,6 +131,7 @@ pub proof fn inside_parent(tree: Lineage, inner: Branch, outer: Branch) {
   if inner != outer { inside_parent(tree, records[inner].parent, outer) }
 }
 
+// The functions that drop records aren't told the size of the table, so they keep this for any.
 spec fn keeps_halves(before: [Record], after: [Record]) -> Bool {
   every ordinary: Size {
     if are_halves_counted(before, ordinary) { are_halves_counted(after, ordinary) }
@@ -109,22 +139,18 @@ spec fn keeps_halves(before: [Record], after: [Record]) -> Bool {
 }
 
 // A walk up from `home` that passes a record passes its parent too.
-proof fn nested_step(tree: Lineage, home: Branch, b: Int) {
+proof fn walk_passes_parents(tree: Lineage, home: Branch) {
   spec records = tree.records
 
-  require is_in_use(records, home), 0 <= b < records.size
+  require is_in_use(records, home)
 
-  claim fits_in_parent(records, b, 0)
-  claim if records[b].is_linked
-      and records[b].parent != kernel
-      and records[home].is_inside(records[b]) {
-    records[home].is_inside(records[records[b].parent])
-  }
-
-  if home != kernel
-      and records[b].is_linked
-      and records[b].parent != kernel
-      and records[home].is_inside(records[b]) {
-    inside_parent(tree, home, u32(b))
+  claim every b in 0..records.size {
+    if records[b].is_linked
+        and records[b].parent != kernel
+        and records[home].is_inside(records[b]) {
+      records[home].is_inside(records[records[b].parent])
+    }
+  } by {
+    if home != kernel { inside_parent(tree, home, u32(b)) }
   }
 }

@@ -42,17 +42,6 @@ pub spec fn Lineage.is_home_of(self, home: Branch, line: [Int]) -> Bool {
   }
 }
 
-// Each record in the tree was there before, and stands for the same branch.
-pub spec fn has_no_new_branch(before: [Record], after: [Record], newest: Int) -> Bool {
-  after.size == before.size and every b in 0..after.size {
-    if b != newest and is_in_use(after, b) {
-      is_in_use(before, b)
-        and after[b].founder == before[b].founder
-        and after[b].line == before[b].line
-    }
-  }
-}
-
 // What a walk up the tree learns at each step.
 pub proof fn walk_up(tree: Lineage, branch: Branch) {
   require tree.is_branch(branch)
@@ -148,18 +137,6 @@ spec fn is_counted_up_to(
           and after[b].pins == before[b].pins + (if is_done { pins } else { 0 })
       }
     }
-}
-
-pub spec fn Record.has_gained(self, before: Record, members: Int, are_ordinary: Bool) -> Bool {
-  @live == before.live + members and @slots == before.slots + if are_ordinary { members } else { 0 }
-}
-
-pub spec fn has_same_members(before: [Record], after: [Record]) -> Bool {
-  after.size == before.size and every b in 0..after.size {
-    if after[b].is_linked {
-      after[b].live == before[b].live and after[b].slots == before[b].slots
-    }
-  }
 }
 
 pub proof fn ancestors_are_older(tree: Lineage, branch: Branch) {
