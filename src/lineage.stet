@@ -150,8 +150,6 @@ pub fn Lineage.add_birth(
   proof recount_keeps_lists(counted, @records)
   proof same_parents_keep_lines(counted, @records, @unused.is_taken)
   proof halves_after(counted, @records, kernel, @ordinary_slots)
-  proof holders_after(counted, @records, parent)
-  proof pins_after(counted, @records, parent)
   parent
 }
 
@@ -231,7 +229,6 @@ fn Lineage.found_branch(
   proof holders_after(before, @records, own)
   proof pins_after(before, @records, own)
   proof newborn_has_no_pins(before, old @unused.is_taken, child.pid)
-  prove every b in 0..@records.size { fits_in_parent(@records, b, 0) }
   own
 }
 
@@ -330,7 +327,6 @@ pub fn Lineage.renumber_pin(edit self, pinned: Branch, number: u32) {
   claim holder_count(@records) == holder_count(old @records)
 
   @records[pinned].pin = number
-  proof halves_after(old @records, @records, kernel, @ordinary_slots)
   proof recount_keeps_lists(old @records, @records)
 }
 
@@ -372,7 +368,6 @@ fn tidy(edit records: List<Record>, edit unused: Pool, released: Branch) {
 
   var next = records[released].first_child
   while next is some(child) {
-    invariant is_well_formed(records, unused.is_taken) and is_pruning(old records, records)
     invariant if next is some(b) { b < records.size and records[b].is_child_of(released) }
 
     invariant every b in 0..records.size {

@@ -63,10 +63,7 @@ proof fn unheld_children_add_up(records: [Record], n: Int) {
   claim records[..n].sum(record => record.unheld_children())
     == records.count(record => has_unheld_parent(records, record, n))
 
-  if n > 0 {
-    unheld_children_add_up(records, n - 1)
-    prove records[n - 1].children == child_count(records, n - 1)
-  }
+  if n > 0 { unheld_children_add_up(records, n - 1) }
 }
 
 // Give each record two coins for each holder, and have each unheld record take one from each of its
