@@ -15,7 +15,7 @@ The report has a timeline, and then a table each for innocent work and for the c
                evidence: 237 recent births (236 of them copies), 91 recent deaths; 219 alive, room for 762 more
     13.038s  ended oops[212]: 215 processes ended, 498 forks delayed and 8 denied
 
-In the tables, `forks` counts those that a program asked for, `delayed` those that the governor held back, and `no room` those that found the table full. `waited` is the time lost to both. demo/ also has a leak of orphans beside a wide build, and a login to a full table.
+"Innocent" there only means outside every condemned branch, so a build that was ended by mistake is listed with the condemned. In the tables, `forks` counts those that a program asked for, `delayed` those that the governor held back, and `no room` those that found the table full. `waited` is the time lost to both. demo/ also has a leak of orphans beside a wide build, and a login to a full table.
 
 Give `-` to read the script from standard input, and `--seed N` to draw other times from its ranges. The exit code is 1 for a mistake in the script, 2 for a wrong option or an unreadable file, and 3 if the report couldn't be written.
 
@@ -59,20 +59,33 @@ A fork looks at no more than 64 ancestors. A run takes about 350 bytes a slot. A
 ## What it can't tell apart
 
 - A build that fills the table can't be told from a leak, and is ended like one. So a leak fills the table before it's ended, and other work may be short of room until then.
+- When a runaway fills the table, a slowed build that holds a 16th of it may be ended first. If the runaway holds under half, the shell that started it may be blamed instead.
+- A loop that starts a bomb every few seconds may never be slowed itself. Then only its bombs are ended, one after another.
 - A copy is a descendant that runs the same program. That wouldn't tell a real recursive make from a bomb.
 
 ## What's proved
 
+The proofs keep every process's whole line of ancestors, which the running governor doesn't. So a branch below means its founder and all of that one's descendants, whoever has exited.
+
 - Only the owner's login and its descendants ever hold a reserved slot. A login is refused only if they hold all of them.
 - A new process never takes another's slot.
-- A process that the governor finds to be in a condemned branch gets no child, and the governor ends no other process. That it finds the right ones is only tested.
-- The rule for a review never condemns before the tenth strike. While an ordinary slot is free, it never condemns a branch that wasn't slowed for copying itself, unless three branches in it are slowed or were ended. The same goes for a branch that holds less than a 16th of the ordinary slots. The evidence that's given to that rule is only tested.
-- The governor allocates no memory after it's created.
+- A process can't escape its branch by outliving its parent. The governor finds it under a founder's record exactly if it descends from that founder.
+- A branch that has been condemned never gains a member. Its forks are denied, and no others are.
+- Nothing outside a condemned branch is ended, and the governor only reports that it has nobody to end when all of those are gone.
+- Only a review condemns a branch, and only one that's slowed and has ten strikes. A review gives one strike at most, and only if the branch has a fork noted in the last second, and is larger than the peak that was noted or finds the table full.
+- A branch that wasn't slowed for copying itself is only condemned if three branches in it are slowed or were ended, or if no ordinary slot is free and it holds a 16th of them. Those are the true numbers, as a count of the whole table would give them.
+- A branch that was slowed for copying itself and has nine strikes is always condemned, if it has a fork noted in the last second and is larger than its peak.
+- A branch is only slowed for a full table if no ordinary slot is free, it holds half of them, and no branch inside it that has a record does.
+- The governor allocates no memory after it's created, and never runs out of records for the family tree or of room for its notices.
+
+The proofs stop at the governor's methods, and cover the calls that return. It's checked at run time that no count overflows, that the clock doesn't go back, and that a slot which forks or exits is in use. The claims are in src/governor.stet, src/lineage.stet, src/policy.stet and src/process_table.stet, and src/proofs/ has their terms and lemmas.
 
 ## What's only tested
 
-- An orphan stays in its branches, and exactly the descendants of a condemned founder are denied and ended. Random runs are compared with a model that forgets no ancestor.
-- A full table is only blamed on the smallest branch that holds half of the ordinary slots, when one of its own members asks. That model checks each such blame, and that a branch that's condemned to make room holds a 16th of a full table.
-- The records never run out. That's also checked at every birth.
-- Who is blamed: bombs, chains, leaks and pyramids are run beside builds, shells and editors.
-- The fading counts, against exact decay, and the script reader, the simulated machine and the report.
+- The fading counts, and so each branch's growth and copies. In random runs, the recent counts in every notice are compared with exact decay, in a model that forgets no ancestor.
+- Who is slowed for copying itself or for starting children, at what pace, and when it's released. So are which forks are noted against a branch, that the largest is the one that goes to make room, and that a full table is blamed on anyone at all.
+- That a shell, an editor and a build are spared. These tests take who is innocent from the script, and run on generated machines that already have daemons:
+  - Work that fits is never ended or short of room, however full the machine is.
+  - If innocent work needs under half of the table, none of eight kinds of runaway takes the shell or the editor with it, nor a build that needs under a 16th.
+  - However crowded the machine is, innocent work is only ended when the table is full.
+- The script reader, the report, and the simulated machine, which tells the governor of each fork and exit and calls for a review every second.
