@@ -164,6 +164,22 @@ test "a loop that leaks children is ended when it has filled the table" {
   expect result.has_spared_innocents() and result.history.peak == 1016
 }
 
+test "a leak of orphans is ended, though it's waiting for a child when the table fills" {
+  result = run(
+    """
+      stop 20m; at 0s start init; at 10m start watchdog; at 15m start editor
+      program init; repeat 600; fork idle; work 500ms; end; end
+      program watchdog; repeat; fork start-daemon; wait; end; end
+      program start-daemon; fork detach; wait; end
+      program detach; fork idle; end
+      """,
+    runaways: ["watchdog"],
+  )
+
+  expect result.branches(:condemned) == ["watchdog[602] spawning"]
+  expect result.is_untouched(["editor"])
+}
+
 test "a loop that starts bombs is ended with them" {
   result = run_beside_innocents(
     "repeat; fork bomb; work {each(1ms, 200ms, 1s)}; end; end",
