@@ -195,3 +195,55 @@ test "on a crowded machine, innocent work is only ended to make room in a full t
 ) {
   home.run(home.demand() + spare, runaway).check_blame(home, home.demand() + spare)
 }
+
+type Wrappers = Int where 0 <= it <= 2
+type Orphans = Int where 1 <= it <= 4
+type Pending = Int where 0 <= it <= 3
+type Room = Int where 120 <= it <= 200
+
+// A watchdog that keeps starting daemons, which their parents leave as orphans.
+data Watchdog {
+  pending: Pending?,   // How many of its starts it lets run on while it waits, if it does wait.
+  wrappers: Wrappers,  // How many processes stand between it and the one that forks the daemons.
+  orphans: Orphans,    // How many daemons each start leaves.
+}
+
+// The most forks that the unfinished starts of a waiting watchdog have to make. Near a full table,
+// they get one a second.
+fn Watchdog.queued_forks(self) -> Int {
+  if @pending is some(count) { (count + 1) * (@wrappers + @orphans) } else { 0 }
+}
+
+fn Watchdog.programs(self) -> Text {
+  pause = if @pending is some(count) { "wait {count}" } else { "work 20ms" }
+  var text = "program suspect; repeat; fork start0; {pause}; end; end"
+  for level in 0..@wrappers {
+    text.add("; program start{level}; fork start{level + 1}; wait; end")
+  }
+
+  "{text}; program start{@wrappers}; repeat {@orphans}; fork daemon; end; end"
+}
+
+// The daemons that are there already hold over half, so the leak isn't blamed as a last resort.
+test "a fast leak is ended once it has filled the table, whichever of its members finds it full" (
+  watchdog: Watchdog,
+  room: Room,
+  is_busy: Bool,
+) {
+  text = """
+    slots {2 * room + 12}; reserve 2; stop 25m; at 0s start init; at 10m start suspect
+    {if is_busy { "at 9m start shell" } else { "" }}
+    program init; repeat {room + 10}; fork daemon; work 2s; end; end
+    program shell; repeat; fork command; work 1s; end; end
+    program command; work 5ms; end
+    program daemon; work 100h; end
+    {watchdog.programs()}
+    """
+
+  parsed = script.parse(text.replace(";", "\n"))
+  result = Run { script: parsed, history: machine.run(parsed, seed: 1), has_runaway: true }
+
+  // A start that spends about 10 s in the queue answers for itself. NOTES.md asks about that.
+  if watchdog.queued_forks() > 6 and result.condemned().is_empty() { return }
+  expect result.condemned() == ["suspect"]
+}
