@@ -180,6 +180,20 @@ test "a leak of orphans is ended, though it's waiting for a child when the table
   expect result.is_untouched(["editor"])
 }
 
+test "an init that has started its daemons isn't ended for the forks of its shell" {
+  result = run(
+    """
+      slots 64; at 0s start init; at {each(18..=26)}s start leak
+      program init; fork shell; repeat 28; fork detach; wait 1; end; work 1h; end
+      program detach; fork idle; end
+      program shell; repeat; fork as; work 500ms; end; end
+      """,
+    runaways: ["leak"],
+  )
+
+  expect result.branches(:slowed).has("init[1] spawning") and result.tally("shell").started == 1
+}
+
 test "a loop that starts bombs is ended with them" {
   result = run_beside_innocents(
     "repeat; fork bomb; work {each(1ms, 200ms, 1s)}; end; end",
@@ -330,7 +344,7 @@ test "a login that holds no ordinary slot isn't ended to make room" {
   expect result.branches(:condemned).is_empty() and result.tally("repair").finished == 1
 }
 
-// The next three are harms that the rules allow. Each is an open question in NOTES.md.
+// The tests below are harms that the rules allow. Each is an open question in NOTES.md.
 
 test "a build that's slowed when a slow leak fills the table is ended first, though it's smaller" {
   result = run(
@@ -365,4 +379,16 @@ test "a loop that starts bombs slowly is never ended, though its bombs are" {
   result =
     run("at 0s start loop; program loop; repeat; fork bomb; work 5s; end; end", runaways: ["bomb"])
   expect result.branches(:condemned).size > 50 and result.tally("loop").started == 1
+}
+
+test "a leak of orphans that holds under half is released, if its starts grow old in the queue" {
+  result = run("""
+    slots 410; reserve 2; stop 25m; at 0s start init; at 10m start watchdog
+    program init; repeat 209; fork idle; work 2s; end; end
+    program watchdog; repeat; fork start-daemons; wait 3; end; end
+    program start-daemons; repeat 4; fork idle; end; end
+    """)
+
+  expect result.history.peak == 408
+    and result.branches(:released).last() == "watchdog[211] spawning"
 }

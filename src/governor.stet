@@ -263,6 +263,7 @@ fn Governor.review_case(edit self, index: Size, now: Duration) -> Verdict {
   found = @examine(branch, shape, now)
   verdict = @cases[index].verdict(found, now)
   @cases[index].peak = max(@cases[index].peak, found.size)
+  @cases[index].leaves_orphans = found.leaves_orphans
   if verdict is :strike | :condemn | :condemn_for_room { @cases[index].add_strike(now) }
   match verdict {
     :condemn => @condemn(index, now)
@@ -415,18 +416,21 @@ fn Governor.nearest_case(self, home: Branch, matches: fn(Case) -> Bool) -> u32? 
   none
 }
 
-// Tells each case around `home` of a fork. A spawning branch only answers for its founder's.
+// Tells each case around `home` of a fork, if it answers for that one.
 fn Governor.note_pressure(edit self, home: Branch, now: Duration) {
   claim are_same_cases(old @cases, @cases)
 
   if @open_cases == 0 { return }
-  var branch = home
+  tick = fading.tick_at(now)
+  var branch = home, is_in_new_child = false
   while branch != lineage.kernel {
     record = @tree.at(branch)
-    if record.pin is some(index) and (branch == home or @cases[index].shape is not :spawning) {
+    if record.pin is some(index)
+        and @cases[index].answers_for_fork(branch == home, is_in_new_child) {
       @cases[index].last_pressed = now
     }
 
+    is_in_new_child = fading.is_within_half_life(record.founded, tick)
     branch = record.parent
   }
 }
@@ -541,7 +545,7 @@ fn Governor.examine(self, branch: Branch, shape: Shape, now: Duration) -> Findin
   record = @tree.at(branch)
   counts = record.counts.read(tick)
   total = if shape is :spreading { counts.long_growth } else { counts.growth }
-  var growth = total, size = Int(record.live)
+  var growth = total, size = Int(record.live), orphans = 0
   if shape is :spawning {
     // A large or an old child answers for its own growth, as a build does to the shell that started
     // it.
@@ -549,6 +553,7 @@ fn Governor.examine(self, branch: Branch, shape: Shape, now: Duration) -> Findin
       part = child.counts.read(tick).growth
       is_large = Int(child.live) * 4 >= record.live or part * 2 >= total
       if is_large or not fading.is_within_half_life(child.founded, tick) { growth -= part }
+      if child.residents == 0 { orphans += child.live }
     })
 
     size = Int(record.children) + record.residents
@@ -559,6 +564,7 @@ fn Governor.examine(self, branch: Branch, shape: Shape, now: Duration) -> Findin
     growth,
     live: record.live,
     held: record.slots,
+    leaves_orphans: orphans * 2 >= record.live,
     inner_cases: record.pins - u32(record.pin is not none),
     space: @space(),
   }

@@ -35,8 +35,9 @@ fn Space.is_crowded(self) -> Bool { @room * 8 <= @slots }
 pub data Case {
   branch: Branch,
   shape: Shape,
-  peak: Int,               // The greatest size that a review has seen.
-  last_pressed: Duration,  // When it last asked for the kind of fork that makes it grow.
+  peak: Int,                     // The greatest size that a review has seen.
+  last_pressed: Duration,        // When it last asked for the kind of fork that makes it grow.
+  leaves_orphans: Bool = false,  // As of the last review.
   next_turns: [Duration; 2] = [0s, 0s],
   strikes: Int = 0,
   last_strike: Duration = 0s,
@@ -52,7 +53,8 @@ pub data Findings {
   size: Int,  // What a runaway of this shape has ever more of: members, or its founder's children.
   growth: Int,  // The growth that no smaller branch accounts for.
   live: Int,
-  held: Int,  // How many ordinary slots it holds.
+  held: Int,                     // How many ordinary slots it holds.
+  leaves_orphans: Bool = false,  // Half of a spawning branch was left by children that exited.
   inner_cases: Int,
   space: Space,
 }
@@ -74,6 +76,13 @@ pub fn threshold(shape: Shape, space: Space) -> Int {
 // evidence.
 pub fn fork_delay(room: Size, cases: Size) -> Duration {
   if room == 0 { 1s } else { min(32s * cases / room, 1s) }
+}
+
+// Whether a member's fork is the kind that makes the branch grow. A spawning branch grows by its
+// founder's. But a founder that leaves orphans may be waiting for the new child that's about to
+// leave the next, and then only that child's family asks.
+pub fn Case.answers_for_fork(self, is_founder: Bool, is_in_new_child: Bool) -> Bool {
+  is_founder or @shape is not :spawning or (@leaves_orphans and is_in_new_child)
 }
 
 fn Case.is_pressing(self, now: Duration) -> Bool { now - @last_pressed <= review_interval }
