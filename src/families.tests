@@ -97,6 +97,35 @@ test "a steady family is judged as a whole, even after whatever started it has e
   expect result.branches(:slowed).size == 1 and result.branches(:released).size == 1
 }
 
+test "a bomb isn't hidden by the deaths of other work, though the shell above both has exited" {
+  result = run(
+    """
+      slots 64; stop 30m; at 0s start shell; at 312s start wide
+      program shell; fork batch; work 322s; fork oops; end
+      program batch; repeat 46; fork long-job; end; wait; end
+      program long-job; work 5m; end
+      program wide; repeat 64; wait 21; fork job; end; wait; end
+      program job; work 20s; end
+      program oops; repeat; fork oops; end; end
+      """,
+    runaways: ["oops"],
+  )
+
+  expect result.branches(:condemned) == ["oops[67] copying"] and result.tally("wide").finished == 1
+}
+
+test "a steady family isn't slowed for the growth of other work, though their shell has exited" {
+  result = run("""
+    stop 20m; at 0s start shell
+    program shell; fork relay; work 5m; fork wide; end
+    program relay; fork job; work 1s; fork relay; end
+    program job; work 10s..60s; end
+    program wide; repeat 900; fork idle; end; wait; end
+    """)
+
+  expect result.branches(:slowed) == ["wide[602] spawning"]
+}
+
 // The shell starts the suspect between an editor and a build, so it has pid 3.
 fn run_beside_innocents(suspect: Str, runaways: [Str] = ["suspect"]) -> Run {
   run(
