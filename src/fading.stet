@@ -33,6 +33,8 @@ pub type Counts {
   deaths: Int = 0,
   copies: Int = 0,
   long_growth: Int = 0,
+  // The growth of the elders whose records were dropped, apart from this branch.
+  inherited: Int = 0,
 }
 
 // The counts at some moment, to the nearest whole process. Growth is births less deaths, and long
@@ -65,6 +67,25 @@ pub fn Counts.read(self, now: Tick) -> Reading {
   }
 }
 
+// Takes over from a dead parent whose record is dropped, and who has no other descendants left.
+// From now on they'd count the same births and deaths, so only the difference has to be kept. A
+// parent that hasn't copied itself is no elder, and only passes on what it inherited.
+pub fn Counts.inherit(edit self, parent: Counts) {
+  self = @faded(parent.as_of)
+  if parent.copies > 0 {
+    // The others have all died, so only rounding could make this positive.
+    @inherited = min(0, (parent.births - parent.deaths) - (@births - @deaths))
+  }
+
+  @inherited += parent.inherited
+}
+
+// The growth of a self-copying family since its eldest dropped record, or this branch's own.
+pub fn Counts.family_growth(self, now: Tick) -> Int {
+  Counts { births, deaths, inherited, .. } = @faded(now)
+  rounded(births - deaths + inherited)
+}
+
 inline fn Counts.faded(self, now: Tick) -> Counts {
   ticks = Int(now) - Int(@as_of)
   if ticks == 0 { return self }
@@ -74,6 +95,7 @@ inline fn Counts.faded(self, now: Tick) -> Counts {
     deaths: fade(@deaths, ticks),
     copies: fade(@copies, ticks),
     long_growth: fade(@long_growth, Int(now) / slowness - Int(@as_of) / slowness),
+    inherited: fade(@inherited, ticks),
   }
 }
 
