@@ -19,6 +19,9 @@ type World {
   slowed_at: Map<Int, Duration> = Map(),  // By the founder's pid.
   condemned: Set<Int> = Set(),
   now: Duration = 0s,
+  waiting: Set<Slot> = Set(),  // The processes whose next fork has been delayed.
+  closed: List<Case> = [],
+  delayed: Int = 0,
   denied: Int = 0,
   ended: Int = 0,
   blamed_for_table: Int = 0,
@@ -49,6 +52,7 @@ fn World.add(edit self, slot: Slot, ancestors: [Int], program: Program, is_login
 
 fn World.remove(edit self, slot: Slot) {
   person = @people.swap_remove(slot) else panic("the slot is in use")
+  _ = @waiting.swap_remove(slot)
   @events.push(Event { at: @now, line: person.line, program: person.program, change: -1 })
 }
 
@@ -89,6 +93,21 @@ fn World.fork(edit self, slot: Slot) {
     :no_room => expect @people.size >= @ordinary_slots()
     :denied => @denied += 1
   }
+
+  if answer is :born(_) { _ = @waiting.swap_remove(slot) }
+  if answer is :wait(_) and not @waiting.has(slot) {
+    @waiting.add(slot)
+    @delayed += 1
+  }
+
+  @check_tallies()
+}
+
+// Whatever was done to a process is counted in exactly one case, which reports it when it closes.
+fn World.check_tallies(self) {
+  cases = @closed + @governor.cases[..@governor.open_cases]
+  expect cases.sum(case => case.delayed) == @delayed
+  expect cases.sum(case => case.denied) == @denied and cases.sum(case => case.ended) == @ended
 }
 
 // The founders of the branches that hold half of the ordinary slots, and have no other that does
@@ -207,7 +226,10 @@ fn World.read_notices(edit self) {
     @check_evidence(notice)
     match notice.change {
       :slowed => @slowed_at[pid] = @now
-      :released | :emptied => _ = @slowed_at.swap_remove(pid)
+      :released | :emptied => {
+        _ = @slowed_at.swap_remove(pid)
+        @closed.push(notice.case)
+      }
       :condemned => {
         expect @now - @slowed_at[pid] >= 9s
         if notice.case.shape is not :copying and @inner_cases(pid) < 3 {
@@ -275,10 +297,11 @@ fn World.pass_time(edit self, span: Duration) {
 }
 
 // One process does most of the forking for a while, and the others ask now and then. There's a
-// `gap` between one act and the next.
-fn run_leaks(take start: World, gap: Duration) -> World {
+// `gap` between one act and the next. From the act `copies_from` on, a fork may be a copy.
+fn run_leaks(take start: World, gap: Duration, copies_from: Int? = none) -> World {
   var world = start, leaker: Slot = 0
-  for _ in 0..200 {
+  for act in 0..200 {
+    if act == copies_from { world.has_copies = true }
     world.pass_time(gap)
     if world.people.is_empty() { world.launch(is_login: world.rng.chance(0.5)) }
     anyone = world.rng.choice(world.people.keys()) else panic("somebody is alive")
@@ -335,6 +358,13 @@ test "while an ordinary slot is free, only a copier or a starter of runaways is 
 test "those spawning runs do get as far as condemning" {
   worlds = [u64(1), 2, 3, 4, 5, 6, 7, 8].map(seed => run_spawning_world(40, reserved: 6, seed))
   expect worlds.sum(world => world.spawners_condemned) >= 3
+}
+
+test "all that's done to a branch is reported, even if it starts to copy itself while it's slowed" (
+  seed: u64,
+) {
+  world = World { ..World(slots: 60, reserved: 3, max_depth: 64, seed), has_copies: false }
+  _ = run_leaks(world, gap: 500ms, copies_from: each(30, 60, 90))
 }
 
 test "a busy login is condemned for room only by the ordinary slots that it holds" {
