@@ -305,3 +305,23 @@ test "a leak is ended once it has filled the table" with scenarios {
 
   expect_report(script, expected)
 }
+
+test "the mean run is right when the runs add up to more than a Duration holds" with scenarios {
+  script = """
+    stop 20000y; at 0s start parent
+    program parent; repeat 5; fork child; end; end
+    program child; work 10000y; end
+    """
+
+  expected = """
+    1024 slots, 8 reserved for login. Ran for 315360000000.006s, with at most 6 processes at once.
+
+    Innocent work
+    program  started  finished  ended  running           mean run  forks  delayed  no room  waited
+    parent         1         1      0        0             0.006s      5        0        0  0.000s
+    child          5         5      0        0  315360000000.001s      0        0        0  0.000s
+
+    """
+
+  expect_report(script, expected)
+}
