@@ -1,6 +1,6 @@
 // Whole families of processes under the governor: who is blamed, and who is left alone.
 import ./governor { Change }
-import ./machine { History, Tally }
+import ./machine { History, Tally, Total }
 import ./script { Script }
 
 // A semicolon stands for a line break.
@@ -53,7 +53,7 @@ fn Run.is_untouched(self, names: [Str]) -> Bool {
     tally = @tally(name)
     tally.started > 0
       and tally.finished == tally.started
-      and tally.waited == 0s
+      and tally.waited == Total(0s)
       and @guilty_tally(name) == Tally {}
   })
 }

@@ -15,16 +15,22 @@ const retry_time = 100ms
 const reaping_rounds = 128
 const reaping_round_time = 1ms
 
+// The times of many processes, added up. A Duration would stop at 36,000 years, without a word.
+pub data Total { micros: i128 }
+
+pub fn Total.new(span: Duration) -> Total { Total { micros: span.micros() } }
+pub fn Total.add(edit self, span: Duration) { @micros += span.micros() }
+
 // What became of the processes that ran one program, and of the forks that they asked for.
 pub data Tally {
   started: Int = 0,
   finished: Int = 0,
-  run_time: Duration = 0s,  // The total of those that finished.
+  run_time: Total = Total(0s),  // Of those that finished.
   ended: Int = 0,
   forks: Int = 0,
   delayed: Int = 0,  // How many forks the governor held back.
   refused: Int = 0,  // How many forks found the table full at least once.
-  waited: Duration = 0s,
+  waited: Total = Total(0s),
 }
 
 pub data Ancestor { founder: Founder, has_exited: Bool }
@@ -276,7 +282,7 @@ fn Machine.close_request(edit self, slot: Slot) {
   tally.forks += 1
   tally.delayed += Int(request.was_delayed)
   tally.refused += Int(request.was_refused)
-  tally.waited += @now - request.since
+  tally.waited.add(@now - request.since)
 }
 
 fn Machine.finish(edit self, slot: Slot) {
@@ -284,7 +290,7 @@ fn Machine.finish(edit self, slot: Slot) {
   task = @remove_task(slot)
   edit tally = @history.tally_of(task)
   tally.finished += 1
-  tally.run_time += @now - task.born
+  tally.run_time.add(@now - task.born)
 }
 
 // Wakes the parent too, if it was waiting for this.

@@ -12,8 +12,8 @@ test "wait holds a build to its number of jobs" {
 
   expect history.peak == 3 and history.stopped_at == 3005ms
   expect history.innocent == [
-    Tally { started: 1, finished: 1, run_time: 3005ms, forks: 6 },
-    Tally { started: 6, finished: 6, run_time: 6006ms },
+    Tally { started: 1, finished: 1, run_time: Total(3005ms), forks: 6 },
+    Tally { started: 6, finished: 6, run_time: Total(6006ms) },
   ]
 }
 
@@ -27,7 +27,7 @@ test "a fork that finds the table full is tried again, and only a login gets in 
 
   expect history.timeline
     == [(500ms, :start_refused(1)), (600ms, :login(1, 0)), (700ms, :login(1, none))]
-  expect history.innocent[0].refused == 1 and history.innocent[0].waited == 1s
+  expect history.innocent[0].refused == 1 and history.innocent[0].waited == Total(1s)
   expect history.innocent[1].finished == 3
 }
 
@@ -40,7 +40,7 @@ test "an orphan's exit doesn't wake the process that took its parent's slot" {
     program long; work 5s; end
     """)
 
-  expect history.innocent[1].run_time == 5002ms
+  expect history.innocent[1].run_time == Total(5002ms)
 }
 
 test "an endless program runs until the stop" {
@@ -55,7 +55,7 @@ test "a program's processes are tallied apart, by whether their branch was ever 
     program bomb; fork job; fork bomb; fork bomb; end
     """)
 
-  expect history.innocent == [Tally { started: 1, finished: 1, run_time: 1001ms }, Tally {}]
+  expect history.innocent == [Tally { started: 1, finished: 1, run_time: Total(1001ms) }, Tally {}]
   expect history.guilty[0].finished > 0 and history.guilty[1].ended > 0
 }
 

@@ -115,13 +115,21 @@ fn row(name: Str, tally: Tally) -> List<Text> {
     "{tally.finished}",
     "{tally.ended}",
     "{tally.started - tally.finished - tally.ended}",
-    if tally.finished == 0 { "-" } else { seconds(tally.run_time / tally.finished) },
+    if tally.finished == 0 {
+      "-"
+    } else {
+      micros_as_seconds(tally.run_time.micros / tally.finished)
+    },
     "{tally.forks}",
     "{tally.delayed}",
     "{tally.refused}",
-    seconds(tally.waited),
+    micros_as_seconds(tally.waited.micros),
   ]
 }
 
 fn processes(count: Int) -> Text { count.with_noun("process", "processes") }
-fn seconds(span: Duration) -> Text { "{span.seconds()}.{(span.ms() % 1000).zero_pad(3)}s" }
+fn seconds(span: Duration) -> Text { micros_as_seconds(span.micros()) }
+
+fn micros_as_seconds(micros: i128) -> Text {
+  "{micros / 1_000_000}.{Int(micros / 1000 % 1000).zero_pad(3)}s"
+}

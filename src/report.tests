@@ -16,6 +16,6 @@ test "the time that forks waited is their whole total, however many and however 
   years: Years,
 ) {
   var tally = Tally {}
-  for _ in 0..count { tally.waited += years * 365 * 24h }
+  for _ in 0..count { tally.waited.add(years * 365 * 24h) }
   expect row("job", tally).last() == "{count * years * 365 * 24 * 3600}.000s"
 }
