@@ -52,6 +52,7 @@ test mistake_in {
   "stop -1s"                          => (1, :bad_time)
   "program a; work 0s; end"           => (2, :bad_work)
   "program a; work 2s..1s; end"       => (2, :bad_work)
+  "program a; work 100ms...3s; end"   => (2, :bad_work)
   "slots 4194304"                     => none
   "slots 4194305"                     => (1, :bad_slots)
   "; slots 8"                         => (2, :bad_reserve)
