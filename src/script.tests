@@ -76,3 +76,18 @@ test "a damaged script is read or refused, without a panic" (position: u16, new_
     return
   }
 }
+
+test "a range is read as it was written or is refused, however it's punctuated" (
+  low: u8,
+  extra: u8,
+) {
+  between = each("..", ".", "...", "....", "-", ",", " .. ", ".. ", "..=", "..<")
+  shortest = (Int(low) + 1) * 1ms
+  longest = (Int(extra) + 1) * 1s
+  parsed = parse("program a\nwork {shortest.ms()}ms{between}{longest.seconds()}s\nend") catch _ {
+    expect between != ".."
+    return
+  }
+
+  expect parsed.programs[0].steps == [:work(shortest, longest)]
+}
