@@ -171,6 +171,9 @@ fn read_time(word: Str) -> Duration {
 }
 
 fn read_work(word: Str) -> Step {
+  // A third dot would be read as the second time's decimal point.
+  if word.contains("...") { fail Problem.bad_work }
+
   (first, second) = word.cut_text("..")
   shortest = read_time(first)
   longest = read_time(second else first)
