@@ -61,3 +61,35 @@ program idle
 end
 END
 expect_text 'ended server[2]'
+
+# A shell with 80,000 quiet children runs a command every few milliseconds, while a leak grows beside
+# them. Its forks mustn't each go through its children.
+timeout 30 "$PROGRAM" - > out <<END
+slots 262144
+stop 17m
+at 0s start shell
+program shell
+  repeat 80000
+    fork idle
+    work 5ms
+  end
+  work 1m
+  fork leak
+  repeat
+    fork ls
+    work 1ms
+  end
+end
+program leak
+  repeat
+    fork idle
+  end
+end
+program ls
+  work 10ms
+end
+program idle
+  work 24h
+end
+END
+expect_text 'ended leak[80002]'
