@@ -93,3 +93,43 @@ program idle
 end
 END
 expect_text 'ended leak[80002]'
+
+# Whichever generation of a wide family does the forking, and whichever has the growth, a run's time
+# follows its number of forks. Each of these takes about a second.
+run_wide_family() {
+  timeout 30 "$PROGRAM" - > out <<END
+slots 262144
+stop 15m
+at 0s start parent
+program parent
+  repeat 100000
+    fork worker
+    work 2ms
+  end
+  fork newcomer
+  $(echo "$1" | tr ';' '\n')
+end
+program worker
+  work 4m
+  $(echo "$2" | tr ';' '\n')
+  work 24h
+end
+program newcomer
+  $(echo "$3" | tr ';' '\n')
+end
+program ls
+  work 10ms
+end
+program idle
+  work 24h
+end
+END
+  expect_text 'Ran for 900.000s'
+}
+
+busy='repeat; fork ls; end'
+leak='repeat 150000; fork idle; end'
+run_wide_family "$busy" '' "$leak"
+run_wide_family "$busy" 'fork idle' 'repeat 55000; fork idle; end'
+run_wide_family 'wait' 'fork ls' "$leak"
+run_wide_family 'wait' 'fork idle' "repeat 55000; fork idle; end; $busy"
