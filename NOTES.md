@@ -28,6 +28,7 @@
 - Growth of under 8 processes is never held against a branch. So nobody is blamed for a full table if the smallest branch that holds half grew by less than that in the last hours.
 - A family that copies itself is judged by the growth of its eldest copier, even one that has exited. So it isn't slowed while its young only replace its old.
 - A child answers for its own growth once it's 10 s old, or has a quarter of its parent's branch or half of that branch's growth. So beside a runaway, a small new build can get its shell slowed for a few seconds.
+- Once a founder has been cleared of starting too many children, it isn't looked at again for a millisecond for each thousand that it has.
 - While a branch, or one in it, is slowed, it isn't blamed for a full table, and what it took isn't held against the branches in it.
 - If many small or very slow families fill the table between them, nobody is blamed. The reserve still lets the owner in.
 - The slowed branches share a pace of a 32nd of the room each second, with at least one fork a second each. A branch's founder has a second queue, at the same pace.
