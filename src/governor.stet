@@ -56,6 +56,11 @@ pub type Governor {
     }
   }
 
+  // The reserve keeps its size.
+  claim every pub method {
+    @processes.reserved_slots() == (old @processes).reserved_slots()
+  }
+
   // Only a review condemns, and that's never taken back.
   claim every pub method except [review] { @condemned == old @condemned }
 
@@ -98,6 +103,8 @@ pub type Governor {
 
 // This is the only function here that allocates.
 pub fn Governor.new(slots: Size, reserved: Size, max_depth: Size = 64) -> Governor {
+  claim result.processes.slots.size == slots and result.processes.reserved_slots() == reserved
+
   // It takes several processes to open a case. If these do run out, a suspect waits for one to
   // close.
   max_cases = slots / 8 + 1
@@ -143,6 +150,8 @@ pub fn Governor.fork(edit self, parent: Slot, program: Program, now: Duration) -
   } else {
     @processes.slots == old @processes.slots
   }
+
+  claim if result is :no_room { (old self).is_full() }
 
   @outbox_size = 0
   Process { home, is_login, line, .. } = @processes.at(parent)
