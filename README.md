@@ -54,11 +54,13 @@ A slowed branch's forks wait their turn, at a pace that drops with the room. It'
 
 A fork from outside the branch that's to blame for a full table just finds no room, and is tried again for as long as the table stays full.
 
-A fork looks at no more than 64 ancestors. A run takes about 350 bytes a slot. A build of four million forks is simulated in under two seconds, a bomb on the largest table in about half a minute, and a leak that fills that table in about two minutes.
+A fork looks at no more than 64 ancestors. It may also look at its process's children, but the more there are, the less often it does. A run takes about 400 bytes a slot. A build of four million forks is simulated in under two seconds, a bomb on the largest table in about half a minute, and a leak that fills that table in about two minutes.
 
 ## What it can't tell apart
 
 - A build that fills the table can't be told from a leak, and is ended like one. So a leak fills the table before it's ended, and other work may be short of room until then.
+- A slow leak is never ended if it fills the table without holding half of it, or takes hours to. If it was started from the owner's login it can take the reserve too, and then the owner can't get in.
+- A bomb that's too slow to be seen copying itself loses only a part each time that it fills the table.
 - When a runaway fills the table, a slowed build that holds a 16th of it may be ended first. If the runaway holds under half, the shell that started it may be blamed instead.
 - A loop that starts a bomb every few seconds may never be slowed itself. Then only its bombs are ended, one after another.
 - A copy is a descendant that runs the same program. That wouldn't tell a real recursive make from a bomb.
@@ -67,8 +69,8 @@ A fork looks at no more than 64 ancestors. A run takes about 350 bytes a slot. A
 
 The proofs keep every process's whole line of ancestors, which the running governor doesn't. So a branch below means its founder and all of that one's descendants, whoever has exited.
 
-- Only the owner's login and its descendants ever hold a reserved slot. A login is refused only if they hold all of them.
-- A new process never takes another's slot.
+- Only the owner's login and its descendants ever hold a reserved slot. A login is refused only if they hold all of them, and there are as many as were asked for.
+- A new process never takes another's slot, and a fork only finds no room if no ordinary slot is free.
 - A process can't escape its branch by outliving its parent. The governor finds it under a founder's record exactly if it descends from that founder.
 - A branch that has been condemned never gains a member. Its forks are denied, and no others are.
 - Nothing outside a condemned branch is ended, and the governor only reports that it has nobody to end when all of those are gone.
@@ -84,6 +86,7 @@ The proofs stop at the governor's methods, and cover the calls that return. It's
 
 - The fading counts, and so each branch's growth and copies. In random runs, the recent counts in every notice are compared with exact decay, in a model that forgets no ancestor.
 - Who is slowed for copying itself or for starting children, at what pace, and when it's released. So are which forks are noted against a branch, that the largest is the one that goes to make room, and that a full table is blamed on anyone at all.
+- That a family is slowed for copying itself just the same whether or not its shell has exited, and that a fast leak of orphans is ended once it has filled the table. Nothing proves that a runaway is ever slowed.
 - That a shell, an editor and a build are spared. These tests take who is innocent from the script, and run on generated machines that already have daemons:
   - Work that fits is never ended or short of room, however full the machine is.
   - If innocent work needs under half of the table, none of eight kinds of runaway takes the shell or the editor with it, nor a build that needs under a 16th.

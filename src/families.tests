@@ -427,3 +427,24 @@ test "a leak of orphans that holds under half is released, if its starts grow ol
   expect result.history.peak == 408
     and result.branches(:released).last() == "watchdog[211] spawning"
 }
+
+test "a slow leak that was started from a login takes the reserve too, and keeps the owner out" {
+  result = run("""
+    slots 64; stop 30m; at 0s start init; at 5m login shell; at 25m login editor
+    program init; repeat 32; fork idle; work 5s; end; end
+    program shell; fork drip; end
+    program drip; repeat; fork idle; work 5s; end; end
+    """)
+
+  expect result.history.timeline.last() is some((_, :login(_, none)))
+  expect result.branches(:slowed).is_empty()
+}
+
+test "a slow bomb on a small table loses half of itself again and again, and is never gone" {
+  result = run(
+    "slots 64; stop 6h; at 0s start slow; program slow; work 5m..10m; fork slow; fork slow; end",
+    runaways: ["slow"],
+  )
+
+  expect result.branches(:condemned).size > 20 and result.history.stopped_at == 6h
+}
