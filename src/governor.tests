@@ -27,6 +27,7 @@ type World {
   blamed_for_table: Int = 0,
   blamed_for_growth: Int = 0,
   spawners_condemned: Int = 0,
+  kept_from_last_slot: Int = 0,
 }
 
 fn World.new(slots: Size, reserved: Size, max_depth: Size, seed: u64) -> World {
@@ -37,6 +38,10 @@ fn World.ordinary_slots(self) -> Int { @slots - @reserved }
 
 fn World.is_full(self) -> Bool {
   @people.count((slot, _) => slot >= @reserved) == @ordinary_slots()
+}
+
+fn World.free_reserved_slots(self) -> Int {
+  @reserved - @people.count((slot, _) => slot < @reserved)
 }
 
 fn World.is_condemned(self, person: Person) -> Bool { person.line.any(pid => @condemned.has(pid)) }
@@ -67,6 +72,7 @@ fn World.launch(edit self, is_login: Bool) {
     @add(slot, [], program, is_login)
   } else if is_login {
     expect @people.count((_, person) => person.is_login) >= @reserved
+    expect @people.any((slot, person) => slot < @reserved and person.line.size == 1)
   } else {
     expect @people.size >= @ordinary_slots()
   }
@@ -87,6 +93,7 @@ fn World.fork(edit self, slot: Slot) {
   @check_blame_for_table(parent)
   @read_notices()
   expect (answer is :denied) == @is_condemned(parent)
+  if answer is :born(_) | :no_room { @check_room(parent, was_found: answer is :born(_)) }
   match answer {
     :born(child) => @add(child, parent.line, program, parent.is_login)
     :wait(until) => expect until > @now and parent.line.any(pid => @slowed_at.has(pid))
@@ -101,6 +108,13 @@ fn World.fork(edit self, slot: Slot) {
   }
 
   @check_tallies()
+}
+
+// At a full table, only a login's family can fork, if it isn't slowed and leaves a reserved slot.
+fn World.check_room(edit self, asker: Person, was_found: Bool) {
+  may_use_reserve = asker.is_login and not asker.line.any(pid => @slowed_at.has(pid))
+  expect was_found == (not @is_full() or (may_use_reserve and @free_reserved_slots() >= 2))
+  @kept_from_last_slot += Int(not was_found and may_use_reserve and @free_reserved_slots() == 1)
 }
 
 // Whatever was done to a process is counted in exactly one case, which reports it when it closes.
@@ -345,6 +359,35 @@ test "those slow runs do get as far as blaming, on tables of odd and even sizes"
   slots = each(20, 25, 32, 45)
   worlds = [u64(1), 2, 3, 4, 5].map(seed => run_slow_world(slots, reserved: 6, 64, seed))
   expect worlds.sum(world => world.blamed_for_table) >= 5
+}
+
+// The table is full of other work, and logins come, start families and go.
+fn run_login_world(ordinary: Size, reserved: Size, seed: u64) -> World {
+  var world = World(ordinary + reserved, reserved, max_depth: 64, seed)
+  for _ in 0..ordinary { world.launch(is_login: false) }
+  for _ in 0..200 {
+    world.pass_time(500ms)
+    owned = world.people.keys().filter(slot => world.people[slot].is_login)
+    match (world.rng.below(5), world.rng.choice(owned)) {
+      (0, _) | (_, none) => world.launch(is_login: true)
+      (1, some(slot)) => world.exit(slot)
+      (_, some(slot)) => world.fork(slot)
+    }
+  }
+
+  world
+}
+
+test "a login's family may take every reserved slot but the last, which is for the next login" (
+  seed: u64,
+  ordinary: OrdinarySlots,
+  reserved: ReservedSlots,
+) {
+  _ = run_login_world(ordinary, reserved, seed)
+}
+
+test "those runs of logins do get as far as the last slot" {
+  expect run_login_world(ordinary: 10, reserved: each(2, 3, 8), seed: 1).kept_from_last_slot >= 5
 }
 
 test "while an ordinary slot is free, only a copier or a starter of runaways is condemned" (
