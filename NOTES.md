@@ -1,7 +1,6 @@
 # Notes
 
 ## Open questions
-- **Should a login's descendants be kept out of the last reserved slot?** Here they aren't, since the owner settled that they count as part of the login. So a slow leak that's started from a login, and never holds half, takes the whole reserve and locks the owner out for good. The alternative is that only a new login may take the last one.
 - **Should a build be ended to make room while a runaway holds far more of the table?** The rules allow it, so here it is. In the last tests of src/families.tests, a slow leak holds 924 of 1,016 slots, and a build that was slowed as it started takes the other 92. The build already has its ten strikes, so it's ended at once, and the leak three minutes later.
 - **Should a shell be spared when its leak fills the table without holding half of it?** Here it isn't, since the shell is then the smallest branch that holds half. That can only happen when other work holds over half of the table.
 - **Should a loop be ended if it keeps starting bombs, but too slowly to be slowed itself?** Here only its bombs are, one after another, since the rule of three is only for a slowed branch. On a small table that can keep everyone else short of room for as long as the loop runs.
@@ -14,7 +13,7 @@
 - **Should the report's reasons be more exact?** The owner asked to keep its wording. So a branch that's released because the table has room again is said to have faded, and one that only kept asking at a full table is said to have kept growing.
 
 ## What must always hold
-1. I can always log in: ordinary processes never take a slot that's reserved for my login.
+1. I can always log in: ordinary processes never take a slot that's reserved for my login, and a fork never takes the last free one. My login is refused only while an earlier login's own process, not just its descendants, is running in a reserved slot.
 2. A process can't escape its branch by outliving its parent.
 3. A condemned branch gains no new members.
 4. Nothing outside a condemned branch is ended.
@@ -28,13 +27,13 @@
 - A fork that finds the table full is tried again every 100 ms. A `start` or a `login` is tried once.
 - A process whose fork is denied goes on to its next step, so some of a condemned branch may finish before they're ended.
 - A login takes an ordinary slot if there is one.
-- The children of a login count as part of it. They're governed like any others, and while they're slowed they can't take reserved slots.
+- A login's descendants are governed like any others.
 - Growth of under 8 processes is never held against a branch. So nobody is blamed for a full table if the smallest branch that holds half grew by less than that in the last hours.
 - A family that copies itself is judged by the growth of its eldest copier, even one that has exited. So it isn't slowed while its young only replace its old.
 - A child answers for its own growth once it's 10 s old, or has a quarter of its parent's branch or half of that branch's growth. So beside a runaway, a small new build can get its shell slowed for a few seconds.
 - Once a founder has been cleared of starting too many children, it isn't looked at again for a millisecond for each thousand that it has.
 - While a branch, or one in it, is slowed, it isn't blamed for a full table, and what it took isn't held against the branches in it.
-- If many small or very slow families fill the table between them, nobody is blamed. The reserve still lets the owner in, unless they descend from a login and have taken it too.
+- If many small or very slow families fill the table between them, nobody is blamed. The reserve still lets the owner in.
 - The slowed branches share a pace of a 32nd of the room each second, with at least one fork a second each. A branch's founder has a second queue, at the same pace.
 - A branch that's slowed for starting children only answers for its founder's forks. If half of it is orphans, it also answers for those of the founder's children of under 10 s, and their families. So an init that's still starting daemons can't be told from a leak of orphans.
 - Strikes needn't be consecutive. A branch isn't released within 10 s of one, except that a branch slowed for a full table is released as soon as over an eighth is free.

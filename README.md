@@ -52,6 +52,8 @@ Every process founds a branch, which holds all its descendants. Each branch coun
 
 A slowed branch's forks wait their turn, at a pace that drops with the room. It's reviewed every second, and gets a strike if it has grown anyway, or is still forking at a full table. It's released once its growth has faded. A condemned branch's forks are denied while its processes are ended.
 
+When no ordinary slot is free, a login takes a reserved one. So may its descendants, unless they're slowed, but a fork never takes the last free one, which is kept for the next login. It just finds no room, and is tried again. So with a reserve of one, a login can't fork at a full table, and it takes a reserve of three to log in and run a command there.
+
 A fork from outside the branch that's to blame for a full table just finds no room, and is tried again for as long as the table stays full.
 
 A fork looks at no more than 64 ancestors. It may also look at its process's children, but the more there are, the less often it does. A run takes about 400 bytes a slot. A build of four million forks is simulated in under two seconds, a bomb on the largest table in about half a minute, and a leak that fills that table in about two minutes.
@@ -59,7 +61,7 @@ A fork looks at no more than 64 ancestors. It may also look at its process's chi
 ## What it can't tell apart
 
 - A build that fills the table can't be told from a leak, and is ended like one. So a leak fills the table before it's ended, and other work may be short of room until then.
-- A slow leak is never ended if it fills the table without holding half of it, or takes hours to. If it was started from the owner's login it can take the reserve too, and then the owner can't get in.
+- A slow leak is never ended if it fills the table without holding half of it, or takes hours to. If it was started from the owner's login it can take all of the reserve but one slot. Then the owner gets in, but can't fork until a slot is freed.
 - A bomb that's too slow to be seen copying itself loses only a part each time that it fills the table.
 - When a runaway fills the table, a slowed build that holds a 16th of it may be ended first. If the runaway holds under half, the shell that started it may be blamed instead.
 - A loop that starts a bomb every few seconds may never be slowed itself. Then only its bombs are ended, one after another.
@@ -69,7 +71,8 @@ A fork looks at no more than 64 ancestors. It may also look at its process's chi
 
 The proofs keep every process's whole line of ancestors, which the running governor doesn't. So a branch below means its founder and all of that one's descendants, whoever has exited.
 
-- Only the owner's login and its descendants ever hold a reserved slot. A login is refused only if they hold all of them, and there are as many as were asked for.
+- Only the owner's login and its descendants ever hold a reserved slot. There are as many as were asked for, and a login is refused only if all are taken and an earlier login's own process is in one.
+- A fork never takes the last free reserved slot. A fork by a login or its descendants finds room while two are free, unless a branch around it is slowed.
 - A new process never takes another's slot, and a fork only finds no room if no ordinary slot is free.
 - A process can't escape its branch by outliving its parent. The governor finds it under a founder's record exactly if it descends from that founder.
 - A branch that has been condemned never gains a member. Its forks are denied, and no others are.

@@ -1,6 +1,7 @@
-# On a tiny table, a bomb takes every ordinary slot even though it's slowed. The owner still gets in.
-slots 12
-reserve 2
+# On a tiny table, a bomb takes every ordinary slot even though it's slowed. The owner still gets
+# in, and runs a command at once. That takes a reserve of three, as the last is for the next login.
+slots 13
+reserve 3
 
 at 0s start bomb
 at 8s start backup

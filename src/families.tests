@@ -364,7 +364,7 @@ test "reserved slots don't count toward the half that a login holds" {
     program drip; repeat; fork idle; work 5s; end; end
     """)
 
-  expect result.history.peak == 40 and result.branches(:slowed).is_empty()
+  expect result.history.peak == 39 and result.branches(:slowed).is_empty()
 }
 
 test "a login that holds no ordinary slot isn't ended to make room" {
@@ -377,6 +377,27 @@ test "a login that holds no ordinary slot isn't ended to make room" {
 
   expect result.branches(:slowed) == ["repair[49] spawning"]
   expect result.branches(:condemned).is_empty() and result.tally("repair").finished == 1
+}
+
+test "a slow leak that was started from a login leaves the last slot for the next login" {
+  result = run("""
+    slots 64; stop 30m; at 0s start init; at 5m login shell; at 25m login editor
+    program init; repeat 32; fork idle; work 5s; end; end
+    program shell; fork drip; end
+    program drip; repeat; fork idle; work 5s; end; end
+    """)
+
+  expect result.history.timeline.last() is some((_, :login(_, some(7))))
+  expect result.branches(:slowed).is_empty()
+}
+
+test "with a reserve of one, a login can't fork at a full table" {
+  result = run("""
+    slots 2; reserve 1; at 0s start editor; at 1s login shell
+    program shell; fork as; wait; end
+    """)
+
+  expect result.tally("shell").waited == Total(239s) and result.tally("as").finished == 1
 }
 
 // The tests below are harms that the rules allow. Each is an open question in NOTES.md.
@@ -426,18 +447,6 @@ test "a leak of orphans that holds under half is released, if its starts grow ol
 
   expect result.history.peak == 408
     and result.branches(:released).last() == "watchdog[211] spawning"
-}
-
-test "a slow leak that was started from a login takes the reserve too, and keeps the owner out" {
-  result = run("""
-    slots 64; stop 30m; at 0s start init; at 5m login shell; at 25m login editor
-    program init; repeat 32; fork idle; work 5s; end; end
-    program shell; fork drip; end
-    program drip; repeat; fork idle; work 5s; end; end
-    """)
-
-  expect result.history.timeline.last() is some((_, :login(_, none)))
-  expect result.branches(:slowed).is_empty()
 }
 
 test "a slow bomb on a small table loses half of itself again and again, and is never gone" {

@@ -4,7 +4,7 @@ part proofs/census, proofs/reviews
 import ./fading { Reading }
 import ./lineage { Branch, Founder, Lineage, Program, Record }
 import ./policy { Case, Findings, Shape, Space, Verdict }
-import ./process_table { Process, ProcessTable, Slot }
+import ./process_table { Process, ProcessTable, Role, Slot }
 
 // With `wait`, the process has to ask again at that time. Only a condemned process is denied.
 pub type Answer = born(Slot) | wait(until: Duration) | no_room | denied
@@ -71,6 +71,11 @@ pub type Governor {
     }
   }
 
+  // A login has no parent, so nothing that was forked passes for one.
+  claim every held in @processes.slots {
+    if held is some(process) and process.role is :login { process.line.size == 1 }
+  }
+
   // A process is under a record exactly if it descends from the record's founder, whoever has
   // exited.
   claim are_at_home(@processes.slots, @tree)
@@ -127,22 +132,22 @@ pub fn Governor.notices(self) -> [Notice] { @outbox[..@outbox_size] }
 
 // Starts a process that has no parent. Returns none if there's no slot for it.
 pub fn Governor.launch(edit self, program: Program, is_login: Bool, now: Duration) -> Slot? {
+  spec role = if is_login { Role.login } else { Role.ordinary }
   claim never allocates
-  claim (result is not none) == (old @processes).has_room(is_login)
+  claim (result is not none) == (old @processes).has_room(role)
   claim is_only_change(old @processes.slots, @processes.slots, filled: result)
   claim if result is some(slot) {
-    @processes.at(slot).is_login == is_login
-      and @processes.at(slot).line == [@processes.at(slot).pid]
+    @processes.at(slot).role == role and @processes.at(slot).line == [@processes.at(slot).pid]
   }
 
   // The owner is only kept out by an earlier login's own process, and never by what one started.
   claim if is_login and result is none {
     any slot in 0..@processes.reserved_slots() {
-      @processes.slots[slot] is some(other) and other.is_login and other.line.size == 1
+      @processes.slots[slot] is some(other) and other.role is :login and other.line.size == 1
     }
   }
 
-  @create(lineage.kernel, proof_only([]), program, is_login, now)
+  @create(lineage.kernel, proof_only([]), program, if is_login { :login } else { :ordinary }, now)
 }
 
 pub fn Governor.fork(edit self, parent: Slot, program: Program, now: Duration) -> Answer {
@@ -152,7 +157,8 @@ pub fn Governor.fork(edit self, parent: Slot, program: Program, now: Duration) -
   claim (result is :denied) == (old self).is_condemned(parent)
   claim if result is :born(child) {
     is_only_change(old @processes.slots, @processes.slots, filled: child)
-      and @processes.at(child).is_login == (old @processes).at(parent).is_login
+      and (@processes.at(child).role is :ordinary)
+        == ((old @processes).at(parent).role is :ordinary)
       and @processes.at(child).line == (old @processes).at(parent).line + [@processes.at(child).pid]
   } else {
     @processes.slots == old @processes.slots
@@ -160,8 +166,19 @@ pub fn Governor.fork(edit self, parent: Slot, program: Program, now: Duration) -
 
   claim if result is :no_room { (old self).is_full() }
 
+  // A fork never takes the last free reserved slot.
+  claim if result is :born(child) and child < @processes.reserved_slots() {
+    (old self).free_reserved_slots() >= 2
+  }
+
+  // A login's family may take the others, unless it's slowed.
+  claim if result is :no_room and @processes.at(parent).role is not :ordinary {
+    @free_reserved_slots() <= 1
+      or any i in 0..@open_cases { @is_around(i, @processes.at(parent).home) }
+  }
+
   @outbox_size = 0
-  Process { home, is_login, line, .. } = @processes.at(parent)
+  Process { home, role, line, .. } = @processes.at(parent)
   proof condemned_if_under_case(self, parent)
   if @condemned_case(home) is some(index) {
     @cases[index].denied += 1
@@ -180,10 +197,13 @@ pub fn Governor.fork(edit self, parent: Slot, program: Program, now: Duration) -
     if turn > now { return :wait(min(turn, now + policy.review_interval / 2)) }
   }
 
-  // Even the owner's runaway has to leave room for the owner.
-  if not @processes.has_room(is_login and case is none) { return :no_room }
+  // A slowed branch is kept out of the reserve, even if it's the owner's.
+  if not @processes.has_room(if case is none { role.of_child() } else { :ordinary }) {
+    return :no_room
+  }
+
   @turns[parent] = none
-  :born(@create(home, line, program, is_login, now) else panic("there was room"))
+  :born(@create(home, line, program, role.of_child(), now) else panic("there was room"))
 }
 
 pub fn Governor.exit(edit self, slot: Slot, now: Duration) {
@@ -348,26 +368,27 @@ fn Governor.create(
   parent: Branch,
   ancestors: ProofOnly<List<Int>>,
   program: Program,
-  is_login: Bool,
+  role: Role,
   now: Duration,
 ) -> Slot? {
   proved require @tree.is_home_of(parent, ancestors) and every pid in ancestors { pid <= @last_pid }
   proved require every founder in @condemned { not ancestors.has(founder) }
-  claim (result is not none) == (old @processes).has_room(is_login)
+  proved require role is not :login or ancestors.size == 0
+  claim (result is not none) == (old @processes).has_room(role)
   claim is_only_change(old @processes.slots, @processes.slots, filled: result)
   claim if result is some(slot) {
     @processes.slots[slot] is some(child)
-      and child.is_login == is_login
+      and child.role == role
       and child.line == ancestors + [child.pid]
       and not descends_from_any(child, @condemned)
   }
 
-  if not @processes.has_room(is_login) { return none }
+  if not @processes.has_room(role) { return none }
   @last_pid += 1
   founder = Founder { pid: @last_pid, program }
   is_ordinary = @processes.room() > 0
   home = @tree.add_birth(parent, founder, is_ordinary, fading.tick_at(now), ancestors)
-  child = Process { pid: @last_pid, home, is_login, line: proof_only(ancestors + [@last_pid]) }
+  child = Process { pid: @last_pid, home, role, line: proof_only(ancestors + [@last_pid]) }
   slot = @processes.admit(child) else panic("there was room")
   proof birth_keeps_homes(old @processes.slots, old @tree, @tree, slot, child)
   proof newborn_has_no_family(old @processes.slots, @last_pid)
@@ -741,6 +762,10 @@ spec fn has_had_warnings(case: Case, now: Duration) -> Bool {
 // Three branches in it are slowed or were ended.
 spec fn Governor.starts_runaways(self, founder: Int) -> Bool {
   lineage.pins_below(@tree.records, founder) + ended_below(@ended, founder) >= 3
+}
+
+spec fn Governor.free_reserved_slots(self) -> Int {
+  @processes.slots[..@processes.reserved_slots()].count(held => held is none)
 }
 
 spec fn Governor.is_full(self) -> Bool {

@@ -105,6 +105,11 @@ test "the other demos do what their comments say" with scenarios {
 
     full = report_on(full_demo)
     expect full.contains("backup couldn't start") and full.contains("rescue got a reserved slot")
+
+    // Its one fork never finds the table full, and waits for nothing.
+    rescue = full.lines().first_where(line => line.starts_with("rescue")) else panic("it ran")
+    expect rescue.words().list()
+      == ["rescue", "1", "1", "0", "0", "0.022s", "1", "0", "0", "0.000s"]
   })
 }
 

@@ -7,11 +7,20 @@ pub const max_slots = 1 << 22
 
 pub type Slot = u32
 
-// `is_login` is true of the owner's login and its descendants.
+// A process's role says which reserved slots it may take.
+pub type Role =
+  | ordinary     // None.
+  | under_login  // Any but the last free one. It descends from a login.
+  | login        // Any. It's the owner's login itself.
+
+pub fn Role.of_child(self) -> Role {
+  if self is :ordinary { :ordinary } else { :under_login }
+}
+
 pub data Process {
   pid: Int,
   home: Branch,
-  is_login: Bool,
+  role: Role,
   line: ProofOnly<List<Int>> = proof_only([]),  // The pids of all its ancestors, and then its own.
 }
 
@@ -20,8 +29,12 @@ pub type ProcessTable { pub readonly slots: List<Process?>, reserve: Pool, ordin
 
   // An ordinary process never holds a reserved slot.
   claim every slot in 0..@reserve.size() {
-    if @slots[slot] is some(process) { process.is_login }
+    if @slots[slot] is some(process) { process.role is not :ordinary }
   }
+
+  // One reserved slot is always free, or held by a login itself.
+  claim @reserve.free > 0
+    or any slot in 0..@reserve.size() { @slots[slot] is some(process) and process.role is :login }
 
   claim every i, is_taken in @reserve.is_taken { is_taken == (@slots[i] is not none) }
   claim every i, is_taken in @ordinary.is_taken {
@@ -29,7 +42,7 @@ pub type ProcessTable { pub readonly slots: List<Process?>, reserve: Pool, ordin
   }
 
 pub fn ProcessTable.new(slots: Size, reserved: Size) -> ProcessTable {
-  require reserved <= slots <= max_slots
+  require 1 <= reserved <= slots <= max_slots
   claim result.slots.size == slots and result.reserved_slots() == reserved
 
   ProcessTable {
@@ -49,8 +62,18 @@ pub fn ProcessTable.room(self) -> Size {
   @ordinary.free
 }
 
-pub fn ProcessTable.has_room(self, is_login: Bool) -> Bool {
-  @ordinary.free > 0 or (is_login and @reserve.free > 0)
+pub fn ProcessTable.has_room(self, role: Role) -> Bool {
+  spec free_reserved = @slots[..@reserved_slots()].count(held => held is none)
+  claim result
+    == (@room() > 0
+      or (role is :login and free_reserved >= 1)
+      or (role is :under_login and free_reserved >= 2))
+
+  @ordinary.free > 0 or match role {
+    :ordinary => false
+    :under_login => @reserve.free > 1
+    :login => @reserve.free > 0
+  }
 }
 
 pub fn ProcessTable.at(self, slot: Slot) -> Process {
@@ -61,7 +84,7 @@ pub fn ProcessTable.at(self, slot: Slot) -> Process {
 // reserve for the next login.
 pub fn ProcessTable.admit(edit self, process: Process) -> Slot? {
   claim @reserved_slots() == old @reserved_slots()
-  claim (result is not none) == (old self).has_room(process.is_login)
+  claim (result is not none) == (old self).has_room(process.role)
 
   // No process is overwritten.
   claim if result is some(slot) {
@@ -78,16 +101,17 @@ pub fn ProcessTable.admit(edit self, process: Process) -> Slot? {
   claim if result is some(slot) { (slot >= @reserved_slots()) == ((old self).room() > 0) }
 
   // The owner can only be locked out by the owner's own processes.
-  claim if process.is_login and result is none {
-    (old @slots)[..@reserved_slots()].all(held => held is some(other) and other.is_login)
+  claim if process.role is :login and result is none {
+    (old @slots)[..@reserved_slots()].all(
+      held => held is some(other) and other.role is not :ordinary
+    )
   }
 
+  if not @has_room(process.role) { return none }
   slot = if @ordinary.acquire() is some(number) {
     u32(@reserve.size() + number)
-  } else if process.is_login {
-    try @reserve.acquire()
   } else {
-    return none
+    @reserve.acquire() else panic("there was room")
   }
 
   @slots[slot] = process
@@ -109,8 +133,8 @@ pub fn ProcessTable.remove(edit self, slot: Slot) -> Process {
 }
 
 test "when the ordinary slots are gone, only a login gets in" {
-  ordinary = Process { pid: 1, home: 1, is_login: false }
-  login = Process { pid: 2, home: 2, is_login: true }
+  ordinary = Process { pid: 1, home: 1, role: :ordinary }
+  login = Process { pid: 2, home: 2, role: :login }
   var processes = ProcessTable(slots: 3, reserved: 1)
   expect processes.admit(login) == 1 and processes.admit(ordinary) == 2
   expect processes.admit(ordinary) is none
