@@ -393,3 +393,25 @@ test "a login's fork waits rather than take the last reserved slot" with scenari
 
   expect_report(script, expected)
 }
+
+test "a server that stopped growing two hours ago isn't slowed for a full table" with scenarios {
+  script = """
+    slots 64; stop 4h; at 0s start shell
+    program shell; fork server; work 2h; repeat 24; fork daemon; work 3s; end; wait; end
+    program server; repeat 30; fork daemon; work 3s; end; work 2h; fork daemon; wait; end
+    program daemon; work 24h; end
+    """
+
+  expected = """
+    64 slots, 8 reserved for login. Ran for 14400.000s, with at most 56 processes at once.
+
+    Innocent work
+    program  started  finished  ended  running  mean run  forks  delayed  no room     waited
+    shell          1         0      0        1         -     25        0        0     0.000s
+    server         1         0      0        1         -     31        0        1  7109.968s
+    daemon        54         0      0       54         -      0        0        0     0.000s
+
+    """
+
+  expect_report(script, expected)
+}
