@@ -347,6 +347,10 @@ test "a branch that holds half is blamed only if it, or one around it, took half
   expect run_old_server(10h).history.timeline.is_empty()
 }
 
+test "a server that has stopped growing is slowed once at most, however long ago that was" {
+  expect run_old_server(each(1..=180) * 1m).branches(:slowed).size <= 1
+}
+
 test "nobody is blamed for a full table if the branch that holds half grew by less than 8" {
   result = run("""
     slots 14; reserve 2; at 0s start shell
