@@ -8,7 +8,6 @@
 - **How many are "the last hours"?** Here that growth halves every hour. So a leak of one process every 10 s takes all of the default table in under three hours, and is never blamed.
 - **Should a bomb be ended whole if it's too slow to be seen copying itself?** Here a full table is blamed on the smallest part of it that holds half, and the rest grows back. On 64 slots, one that doubles every 5 to 10 minutes goes on like that all day.
 - **Should a branch that's slowed for a full table be spared if a smaller one inside it comes to hold half afterwards?** Here the blame is settled when it's slowed, since the ticket keeps the strikes as they were. So a shell that's slowed while its leak holds just under half can still be ended with it.
-- **What should become of an old branch that holds half, when it's a branch around it that took half of late?** Here it's slowed, as the ticket says. But if its own growth in the last hours is under a quarter of the table, the next review finds that faded and releases it. So it's never ended, and the report shows it slowed and released every second for as long as it asks.
 - **Do a login's reserved slots count toward the 16th that gets a branch condemned for room?** The ticket says a 16th of the ordinary slots, "as it is today", but reserved ones were counted then. Here they aren't, since ending a login that holds only those would make no room.
 - **Should the report's reasons be more exact?** The owner asked to keep its wording. So a branch that's released because the table has room again is said to have faded, and one that only kept asking at a full table is said to have kept growing.
 
@@ -21,6 +20,7 @@
 6. The governor works when memory has run out: it allocates nothing after it starts, and never runs out of records.
 7. A full table never gets a branch slowed when a smaller branch inside it holds half of the ordinary slots.
 8. While an ordinary slot is free, no branch is condemned unless it was slowed for copying itself, or three branches in it are slowed or were ended.
+9. A branch is never slowed for a full table unless it grew by a quarter of the ordinary slots itself, in the last hours.
 
 ## Other rules
 - A fork takes 1 ms, and so does a new process's start. An exit frees its slot at once, so there are no zombies.
@@ -29,6 +29,7 @@
 - A login takes an ordinary slot if there is one.
 - A login's descendants are governed like any others.
 - Growth of under 8 processes is never held against a branch. So nobody is blamed for a full table if the smallest branch that holds half grew by less than that in the last hours.
+- Growth is taken to the nearest whole process, as the evidence shows it, before it's compared with a limit.
 - A family that copies itself is judged by the growth of its eldest copier, even one that has exited. So it isn't slowed while its young only replace its old.
 - A child answers for its own growth once it's 10 s old, or has a quarter of its parent's branch or half of that branch's growth. So beside a runaway, a small new build can get its shell slowed for a few seconds.
 - Once a founder has been cleared of starting too many children, it isn't looked at again for a millisecond for each thousand that it has.

@@ -48,13 +48,13 @@ Every process founds a branch, which holds all its descendants. Each branch coun
 |-|-|
 | **It's copying itself:** its founder's program was born in it twice of late, and its growth is a 16th of the room. The eldest such ancestor is blamed. | (always) |
 | **Its founder keeps starting children:** its growth is a quarter of the room, leaving out large or old children, who answer for themselves. | a review finds no ordinary slot free and it holds a 16th of them, or three branches in it are slowed or were ended |
-| **The table is full,** it's the smallest branch that holds half of the ordinary slots, and one of its own members asks for a fork. It, or a branch around it, has to have taken half of the table in the last hours. | the table stays full |
+| **The table is full,** it's the smallest branch that holds half of the ordinary slots, and one of its own members asks for a fork. In the last hours it has to have grown by a quarter of them itself, rounded down, and it or a branch around it by half. | the table stays full |
 
 A slowed branch's forks wait their turn, at a pace that drops with the room. It's reviewed every second, and gets a strike if it has grown anyway, or is still forking at a full table. It's released once its growth has faded. A condemned branch's forks are denied while its processes are ended.
 
 When no ordinary slot is free, a login takes a reserved one. So may its descendants, unless they're slowed, but a fork never takes the last free one, which is kept for the next login. It just finds no room, and is tried again. So with a reserve of one, a login can't fork at a full table, and it takes a reserve of three to log in and run a command there.
 
-A fork from outside the branch that's to blame for a full table just finds no room, and is tried again for as long as the table stays full.
+A fork from outside the branch that's to blame for a full table just finds no room, and is tried again for as long as the table stays full. So does every fork if nobody is to blame, as when the smallest branch that holds half stopped growing hours ago.
 
 A fork looks at no more than 64 ancestors. It may also look at its process's children, but the more there are, the less often it does. A run takes about 400 bytes a slot. A build of four million forks is simulated in under two seconds, a bomb on the largest table in about half a minute, and a leak that fills that table in about two minutes.
 
@@ -80,7 +80,7 @@ The proofs keep every process's whole line of ancestors, which the running gover
 - Only a review condemns a branch, and only one that's slowed and has ten strikes. A review gives one strike at most, and only if the branch has a fork noted in the last second, and is larger than the peak that was noted or finds the table full.
 - A branch that wasn't slowed for copying itself is only condemned if three branches in it are slowed or were ended, or if no ordinary slot is free and it holds a 16th of them. Those are the true numbers, as a count of the whole table would give them.
 - A branch that was slowed for copying itself and has nine strikes is always condemned, if it has a fork noted in the last second and is larger than its peak.
-- A branch is only slowed for a full table if no ordinary slot is free, it holds half of them, and no branch inside it that has a record does.
+- A branch is only slowed for a full table if no ordinary slot is free, it holds half of them, and no branch inside it that has a record does. Its own count of growth in the last hours is also at least a quarter of them, rounded down, and at least 8. That the count is right is only tested.
 - The governor allocates no memory after it's created, and never runs out of records for the family tree or of room for its notices.
 
 The proofs stop at the governor's methods, and cover the calls that return. It's checked at run time that no count overflows, that the clock doesn't go back, and that a slot which forks or exits is in use. The claims are in src/governor.stet, src/lineage.stet, src/policy.stet and src/process_table.stet, and src/proofs/ has their terms and lemmas.

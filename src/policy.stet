@@ -15,7 +15,7 @@ const probation = 10s
 const inner_cases_to_condemn = 3
 
 // Less growth than this is never held against a branch, however full the table is.
-pub const least_growth = 8
+const least_growth = 8
 
 // A branch is self-copying if its founder's program was born in it this often of late.
 pub const least_copies = 2
@@ -70,6 +70,9 @@ pub fn threshold(shape: Shape, space: Space) -> Int {
     :spreading => space.slots / 2
   })
 }
+
+// What a spreading branch has to have grown by itself. With less, it could have faded already.
+pub fn least_own_growth(space: Space) -> Int { max(least_growth, space.slots / 4) }
 
 // The time between the forks in one of a slowed branch's queues. The slowed branches share a pace
 // of a 32nd of the room each second. But each gets a fork a second, or a runaway would stop giving
