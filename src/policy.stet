@@ -136,6 +136,13 @@ pub fn Case.verdict(self, found: Findings, now: Duration) -> Verdict {
     result is :condemn
   }
 
+  // The report relies on these two for its reasons. A spreading branch only gets a strike for asking
+  // at a full table, and is released if there's room again, or if it could no longer be blamed.
+  claim if @shape is :spreading and (is_condemning or result is :strike) { found.space.room == 0 }
+  claim if @shape is :spreading and result is :release {
+    found.space.room * 8 > found.space.slots or found.growth < least_own_growth(found.space)
+  }
+
   if @shape is :spreading and not found.space.is_crowded() { return :release }
   if not @is_still_growing(found, now) {
     is_on_probation = @strikes > 0 and now - @last_strike < probation
