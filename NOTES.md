@@ -9,7 +9,6 @@
 - **Should a bomb be ended whole if it's too slow to be seen copying itself?** Here a full table is blamed on the smallest part of it that holds half, and the rest grows back. On 64 slots, one that doubles every 5 to 10 minutes goes on like that all day.
 - **Should a branch that's slowed for a full table be spared if a smaller one inside it comes to hold half afterwards?** Here the blame is settled when it's slowed, since the ticket keeps the strikes as they were. So a shell that's slowed while its leak holds just under half can still be ended with it.
 - **Do a login's reserved slots count toward the 16th that gets a branch condemned for room?** The ticket says a 16th of the ordinary slots, "as it is today", but reserved ones were counted then. Here they aren't, since ending a login that holds only those would make no room.
-- **Should the report's reasons be more exact?** The owner asked to keep its wording. So a branch that's released because the table has room again is said to have faded, and one that only kept asking at a full table is said to have kept growing.
 
 ## What must always hold
 1. I can always log in: ordinary processes never take a slot that's reserved for my login, and a fork never takes the last free one. My login is refused only while an earlier login's own process, not just its descendants, is running in a reserved slot.
@@ -41,6 +40,7 @@
 - At most one branch is condemned to make room at each review: the largest.
 - At most one branch for every 8 slots, and one more, can be slowed at once.
 - A process that's over 64 branches deep founds no branch, and is judged with its parent's.
+- The number of reviews in a `condemned` line is the branch's strikes, which can be over ten. A branch that was slowed for a full table, and then for copying itself, is reported as a copier.
 - A branch's line in the report may skip ancestors that have exited.
 - In the report, a process is innocent if no branch that it was in was ever condemned.
 - A `start` or a `login` at or after the `stop` never happens, and the report doesn't mention it.

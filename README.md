@@ -52,6 +52,8 @@ Every process founds a branch, which holds all its descendants. Each branch coun
 
 A slowed branch's forks wait their turn, at a pace that drops with the room. It's reviewed every second, and gets a strike if it has grown anyway, or is still forking at a full table. It's released once its growth has faded. A condemned branch's forks are denied while its processes are ended.
 
+A branch that was slowed for a full table is condemned as `it kept asking for forks at a full table`. It's also released as soon as over an eighth of the ordinary slots is free, and then the reason is `the table has room again`, even if its growth has faded too. Any other branch is condemned as `it kept growing while slowed`, even if some of its strikes were only for asking at a full table.
+
 When no ordinary slot is free, a login takes a reserved one. So may its descendants, unless they're slowed, but a fork never takes the last free one, which is kept for the next login. It just finds no room, and is tried again. So with a reserve of one, a login can't fork at a full table, and it takes a reserve of three to log in and run a command there.
 
 A fork from outside the branch that's to blame for a full table just finds no room, and is tried again for as long as the table stays full. So does every fork if nobody is to blame, as when the smallest branch that holds half stopped growing hours ago.

@@ -29,8 +29,6 @@ pub type Shape =
 // The ordinary slots, and how many of them are free.
 pub data Space { slots: Size, room: Size }
 
-fn Space.is_crowded(self) -> Bool { @room * 8 <= @slots }
-
 // A branch that's being slowed, or has been condemned.
 pub data Case {
   branch: Branch,
@@ -136,14 +134,15 @@ pub fn Case.verdict(self, found: Findings, now: Duration) -> Verdict {
     result is :condemn
   }
 
-  // The report relies on these two for its reasons. A spreading branch only gets a strike for asking
-  // at a full table, and is released if there's room again, or if it could no longer be blamed.
+  // The report relies on these two for its reasons. A spreading branch only gets a strike for
+  // asking at a full table, and is released if there's room again, or if it could no longer be
+  // blamed.
   claim if @shape is :spreading and (is_condemning or result is :strike) { found.space.room == 0 }
   claim if @shape is :spreading and result is :release {
     found.space.room * 8 > found.space.slots or found.growth < least_own_growth(found.space)
   }
 
-  if @shape is :spreading and not found.space.is_crowded() { return :release }
+  if @has_room_again(found.space) { return :release }
   if not @is_still_growing(found, now) {
     is_on_probation = @strikes > 0 and now - @last_strike < probation
     return if @has_faded(found) and not is_on_probation { :release } else { :keep }
@@ -153,6 +152,11 @@ pub fn Case.verdict(self, found: Findings, now: Duration) -> Verdict {
   starts_runaways = found.inner_cases + @inner_cases_ended >= inner_cases_to_condemn
   if @shape is :copying or starts_runaways { return :condemn }
   if is_crowding_out_others(found) { :condemn_for_room } else { :strike }
+}
+
+// Whether it was slowed for a full table, and over an eighth is now free.
+pub fn Case.has_room_again(self, space: Space) -> Bool {
+  @shape is :spreading and space.room * 8 > space.slots
 }
 
 fn Case.has_faded(self, found: Findings) -> Bool {

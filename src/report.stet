@@ -3,7 +3,7 @@ import unicode { Align }
 import ./governor { Notice }
 import ./lineage { Founder }
 import ./machine { Ancestor, Entry, History, Tally }
-import ./policy { Shape }
+import ./policy { Shape, Space }
 import ./script { Script }
 
 pub fn text(script: Script, history: History) -> Text {
@@ -56,8 +56,17 @@ fn describe_notice(script: Script, notice: Notice, line: [Ancestor]) -> Text {
   match notice.change {
     :slowed => "slowed {name}: {accusation(case.shape)}\n"
       + "  branch: {ancestry(script, line)}\n  evidence: {evidence(notice)}"
-    :released => "released {name}: its growth has faded, with {notice.live} alive; {delayed}"
-    :condemned => "condemned {name}: it kept growing while slowed, at {case.strikes} reviews\n"
+    :released => {
+      space = Space { slots: script.slots - script.reserved, room: notice.room }
+      reason = if case.has_room_again(space) {
+        "the table has room again"
+      } else {
+        "its growth has faded"
+      }
+
+      "released {name}: {reason}, with {notice.live} alive; {delayed}"
+    }
+    :condemned => "condemned {name}: {offense(case.shape)}, at {case.strikes} reviews\n"
       + "  evidence: {evidence(notice)}"
     :emptied if case.is_condemned =>
       "ended {name}: {processes(case.ended)} ended, {delayed} and {case.denied} denied"
@@ -69,6 +78,12 @@ table accusation(shape: Shape) -> Str {
   :copying   => "it's copying itself"
   :spawning  => "it starts children faster than they finish"
   :spreading => "the table is full, and it took most of it"
+}
+
+// What a branch got its strikes for.
+table offense(shape: Shape) -> Str {
+  :copying or :spawning => "it kept growing while slowed"
+  :spreading            => "it kept asking for forks at a full table"
 }
 
 fn evidence(notice: Notice) -> Text {
