@@ -491,3 +491,31 @@ test "an init that's let go because a leak has gone is told that there's room ag
 
   expect_report(script, expected)
 }
+
+test "a start or a login that's due at or after the stop is said never to have happened"
+    with scenarios {
+  script = """
+    at 0s start editor; at 10m start make; at 5m login shell; at 10m login editor
+    at 299s start make
+    program editor; work 1m; end
+    program make; work 10ms; end
+    program shell; work 1s; end
+    """
+
+  expected = """
+    1024 slots, 8 reserved for login. Ran for 300.000s, with at most 1 process at once.
+
+    Timeline
+      300.000s  login of shell never happened: it was due at 300.000s
+      300.000s  start of make never happened: it was due at 600.000s
+      300.000s  login of editor never happened: it was due at 600.000s
+
+    Innocent work
+    program  started  finished  ended  running  mean run  forks  delayed  no room  waited
+    editor         1         1      0        0   60.001s      0        0        0  0.000s
+    make           1         1      0        0    0.011s      0        0        0  0.000s
+
+    """
+
+  expect_report(script, expected)
+}
