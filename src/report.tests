@@ -72,3 +72,36 @@ test "the reason for a release or a condemnation is what the review found" {
     expect growth == 0
   }
 }
+
+type Second = Int where 0 <= it <= 6
+type How = start | login
+
+test "every start and login ran, was refused, or is listed last as never having happened" (
+  launches: List<(Second, How)>,
+  stop: Second,
+) {
+  var source = "slots 3\nreserve 1\nstop {stop}s\n"
+  for i, (due, how) in launches {
+    source.add("at {due}s {how} job{i}\nprogram job{i}\nwork 1500ms\nend\n")
+  }
+
+  parsed = script.parse(source)
+  history = machine.run(parsed, seed: 1)
+  lines = timeline(parsed, history).lines().map(line => "{line.trim()}")
+
+  var missed = List<Text>()
+  for second in stop..=6 {
+    for i, (due, how) in launches {
+      if due == second {
+        missed.push("{stop}.000s  {how} of job{i} never happened: it was due at {due}.000s")
+      }
+    }
+  }
+
+  expect lines.last_items(missed.size) == missed
+  for i, tally in history.innocent {
+    fates = ["couldn't start", "was refused", "never happened"]
+    expect tally.started + lines.count(line => fates.any(fate => line.contains(" job{i} {fate}")))
+      == 1
+  }
+}
