@@ -43,5 +43,4 @@
 - The number of reviews in a `condemned` line is the branch's strikes, which can be over ten. A branch that was slowed for a full table, and then for copying itself, is reported as a copier.
 - A branch's line in the report may skip ancestors that have exited.
 - In the report, a process is innocent if no branch that it was in was ever condemned.
-- A `start` or a `login` at or after the `stop` never happens, and the report doesn't mention it.
 - A loop has to contain a `fork` or some `work`.

@@ -40,6 +40,8 @@ Give `-` to read the script from standard input, and `--seed N` to draw other ti
       work 100ms..2s    # one time, or a range to draw from
     end
 
+A `start` or a `login` that's due at or after the `stop` never happens. Each gets a line at the end of the timeline, such as `start of make never happened: it was due at 600.000s`, by when it was due and then in the script's order. The exit code is still 0.
+
 ## How it decides
 
 Every process founds a branch, which holds all its descendants. Each branch counts its births and deaths, and the counts halve every 10 seconds. *Growth* is births less deaths, so a build that finishes jobs as fast as it starts them has none. *Room* is the number of free ordinary slots.

@@ -38,6 +38,7 @@ pub data Ancestor { founder: Founder, has_exited: Bool }
 pub type Entry =
   | login(Program, slot: Slot?)
   | start_refused(Program)
+  | missed(Launch)                        // It was due at or after the stop.
   | notice(Notice, line: List<Ancestor>)  // A case that has just opened has its line, eldest first.
 
 pub data History {
@@ -142,6 +143,10 @@ fn Machine.run_events(edit self) {
 
   for slot in 0..@tasks.size {
     if @tasks[slot] is not none { @close_request(u32(slot)) }
+  }
+
+  for launch in @script.launches {
+    if launch.at >= @script.stop { @history.timeline.push((@script.stop, :missed(launch))) }
   }
 
   @history.stopped_at = @now

@@ -45,6 +45,11 @@ fn describe(script: Script, entry: Entry) -> Text {
       "login of {script.programs[program].name} {outcome}"
     }
     :start_refused(program) => "{script.programs[program].name} couldn't start: no room"
+    :missed(launch) => {
+      kind = if launch.is_login { "login" } else { "start" }
+      name = script.programs[launch.program].name
+      "{kind} of {name} never happened: it was due at {seconds(launch.at)}"
+    }
     :notice(notice, line) => describe_notice(script, notice, line)
   }
 }

@@ -21,7 +21,7 @@ pub data Script {
   reserved: Size = 8,
   stop: Duration = 5m,
   programs: List<Code> = [],
-  launches: List<Launch> = [],  // These are in order of time.
+  launches: List<Launch> = [],  // These are in order of time, and then of the script.
   loop_levels: Size = 0,
 }
 
