@@ -1,14 +1,7 @@
 # Notes
 
 ## Open questions
-- **Should a build be ended to make room while a runaway holds far more of the table?** The rules allow it, so here it is. In the last tests of src/families.tests, a slow leak holds 924 of 1,016 slots, and a build that was slowed as it started takes the other 92. The build already has its ten strikes, so it's ended at once, and the leak three minutes later.
-- **Should a shell be spared when its leak fills the table without holding half of it?** Here it isn't, since the shell is then the smallest branch that holds half. That can only happen when other work holds over half of the table.
-- **Should a loop be ended if it keeps starting bombs, but too slowly to be slowed itself?** Here only its bombs are, one after another, since the rule of three is only for a slowed branch. On a small table that can keep everyone else short of room for as long as the loop runs.
-- **Should a leak be ended if it fills the table without holding half, and too slowly to stay slowed?** Here it isn't, and the table stays full. That includes a fast leak of orphans whose children wait 10 s in its queue, since old children answer for themselves.
-- **How many are "the last hours"?** Here that growth halves every hour. So a leak of one process every 10 s takes all of the default table in under three hours, and is never blamed.
-- **Should a bomb be ended whole if it's too slow to be seen copying itself?** Here a full table is blamed on the smallest part of it that holds half, and the rest grows back. On 64 slots, one that doubles every 5 to 10 minutes goes on like that all day.
-- **Should a branch that's slowed for a full table be spared if a smaller one inside it comes to hold half afterwards?** Here the blame is settled when it's slowed, since the ticket keeps the strikes as they were. So a shell that's slowed while its leak holds just under half can still be ended with it.
-- **Do a login's reserved slots count toward the 16th that gets a branch condemned for room?** The ticket says a 16th of the ordinary slots, "as it is today", but reserved ones were counted then. Here they aren't, since ending a login that holds only those would make no room.
+There are none. README.md gives the limits that the settled ones leave.
 
 ## What must always hold
 1. I can always log in: ordinary processes never take a slot that's reserved for my login, and a fork never takes the last free one. My login is refused only while an earlier login's own process, not just its descendants, is running in a reserved slot.
@@ -35,8 +28,8 @@
 - While a branch, or one in it, is slowed, it isn't blamed for a full table, and what it took isn't held against the branches in it.
 - If many small or very slow families fill the table between them, nobody is blamed. The reserve still lets the owner in.
 - The slowed branches share a pace of a 32nd of the room each second, with at least one fork a second each. A branch's founder has a second queue, at the same pace.
-- A branch that's slowed for starting children only answers for its founder's forks. If half of it is orphans, it also answers for those of the founder's children of under 10 s, and their families. So an init that's still starting daemons can't be told from a leak of orphans.
-- Strikes needn't be consecutive. A branch isn't released within 10 s of one, except that a branch slowed for a full table is released as soon as over an eighth is free.
+- A branch that's slowed for starting children only answers for its founder's forks. If half of it is orphans, it also answers for those of the founder's children of under 10 s, and their families.
+- Strikes needn't be consecutive. A branch isn't released within 10 s of one, unless it was slowed for a full table and there's room again.
 - At most one branch is condemned to make room at each review: the largest.
 - At most one branch for every 8 slots, and one more, can be slowed at once.
 - A process that's over 64 branches deep founds no branch, and is judged with its parent's.

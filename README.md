@@ -44,7 +44,7 @@ A `start` or a `login` that's due at or after the `stop` never happens. Each get
 
 ## How it decides
 
-Every process founds a branch, which holds all its descendants. Each branch counts its births and deaths, and the counts halve every 10 seconds. *Growth* is births less deaths, so a build that finishes jobs as fast as it starts them has none. *Room* is the number of free ordinary slots.
+Every process founds a branch, which holds all its descendants. Each branch counts its births and deaths, and the counts halve every 10 seconds. *Growth* is births less deaths, so a build that finishes jobs as fast as it starts them has none. Growth *in the last hours* is the same, but halves every hour. *Room* is the number of free ordinary slots.
 
 | A branch is slowed when | It's condemned after ten strikes, if |
 |-|-|
@@ -65,10 +65,15 @@ A fork looks at no more than 64 ancestors. It may also look at its process's chi
 ## What it can't tell apart
 
 - A build that fills the table can't be told from a leak, and is ended like one. So a leak fills the table before it's ended, and other work may be short of room until then.
-- A slow leak is never ended if it fills the table without holding half of it, or takes hours to. If it was started from the owner's login it can take all of the reserve but one slot. Then the owner gets in, but can't fork until a slot is freed.
-- A bomb that's too slow to be seen copying itself loses only a part each time that it fills the table.
-- When a runaway fills the table, a slowed build that holds a 16th of it may be ended first. If the runaway holds under half, the shell that started it may be blamed instead.
-- A loop that starts a bomb every few seconds may never be slowed itself. Then only its bombs are ended, one after another.
+- A slow leak is never ended if it fills the table without holding half of it, and the table stays full. The same goes for a fast leak of orphans whose children wait 10 s in its queue, since old children answer for themselves.
+- Nor is a leak ended if it takes hours to fill the table. One of a process every 10 s takes the whole default table in under three hours, and is never blamed. And nobody is blamed for a full table if the smallest branch that holds half grew by under a quarter in the last hours, so then too it stays full.
+- A leak that's never slowed, if it was started from the owner's login, can take all of the reserve but one slot. Then the owner gets in, but can't fork until a slot is freed.
+- Reserved slots don't count toward the 16th or the half. So a login's family isn't ended to make room while it holds under a 16th of the ordinary slots, however much of the reserve it has.
+- A bomb that's too slow to be seen copying itself loses only a part each time that it fills the table, and the rest grows back. On 64 slots, one that doubles every 5 to 10 minutes goes on like that all day.
+- When a runaway fills the table, a slowed build that holds a 16th of it may be ended first, even before a far larger slow leak. To the governor that looks just like a small leak beside an init with hundreds of daemons.
+- An init that's still starting daemons when the table fills can be taken for a leak of orphans, and ended with them.
+- If a runaway fills the table without holding half, the shell that started it may be blamed instead, and ended with it. Blame is settled when a branch is slowed, so the shell isn't spared if the runaway comes to hold half afterwards.
+- A loop that starts a bomb every few seconds may never be slowed itself. Then only its bombs are ended, one after another. On a small table that can keep everyone else short of room for as long as the loop runs.
 - A copy is a descendant that runs the same program. That wouldn't tell a real recursive make from a bomb.
 
 ## What's proved
@@ -98,4 +103,5 @@ The proofs stop at the governor's methods, and cover the calls that return. It's
   - Work that fits is never ended or short of room, however full the machine is.
   - If innocent work needs under half of the table, none of eight kinds of runaway takes the shell or the editor with it, nor a build that needs under a 16th.
   - However crowded the machine is, innocent work is only ended when the table is full.
-- The script reader, the report, and the simulated machine, which tells the governor of each fork and exit and calls for a review every second.
+- That the timeline's reasons are what the review found, and that it accounts for every `start` and `login` that didn't run.
+- The script reader, the rest of the report, and the simulated machine, which tells the governor of each fork and exit and calls for a review every second.

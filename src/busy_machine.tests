@@ -243,7 +243,7 @@ test "a fast leak is ended once it has filled the table, whichever of its member
   parsed = script.parse(text.replace(";", "\n"))
   result = Run { script: parsed, history: machine.run(parsed, seed: 1), has_runaway: true }
 
-  // A start that spends about 10 s in the queue answers for itself. NOTES.md asks about that.
+  // A start that spends about 10 s in the queue answers for itself. README.md owns up to that.
   if watchdog.queued_forks() > 6 and result.condemned().is_empty() { return }
   expect result.condemned() == ["suspect"]
 }

@@ -404,7 +404,8 @@ test "with a reserve of one, a login can't fork at a full table" {
   expect result.tally("shell").waited == Total(239s) and result.tally("as").finished == 1
 }
 
-// The tests below are harms that the rules allow. Each is an open question in NOTES.md.
+// The tests below are harms that the rules allow. The owner has accepted each, and README.md lists
+// them.
 
 test "a build that's slowed when a slow leak fills the table is ended first, though it's smaller" {
   result = run(
@@ -460,4 +461,27 @@ test "a slow bomb on a small table loses half of itself again and again, and is 
   )
 
   expect result.branches(:condemned).size > 20 and result.history.stopped_at == 6h
+}
+
+test "a leak of one process every 10 s takes the whole default table, and is never blamed" {
+  result = run("""
+    stop 4h; at 0s start drip
+    program drip; repeat; fork daemon; work 10s; end; end
+    program daemon; work 24h; end
+    """)
+
+  expect result.history.peak == 1016 and result.history.timeline.is_empty()
+}
+
+test "an init that's still starting daemons when a leak fills the table is taken for one too" {
+  result = run(
+    """
+      slots 64; at 0s start init; at 20s start leak
+      program init; repeat 40; fork detach; wait; end; work 1h; end
+      program detach; fork idle; end
+      """,
+    runaways: ["init", "leak"],
+  )
+
+  expect result.branches(:condemned) == ["init[1] spawning", "leak[67] spawning"]
 }
