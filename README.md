@@ -81,7 +81,7 @@ A fork looks at no more than 64 ancestors. It may also look at its process's chi
 The proofs keep every process's whole line of ancestors, which the running governor doesn't. So a branch below means its founder and all of that one's descendants, whoever has exited.
 
 - Only the owner's login and its descendants ever hold a reserved slot. There are as many as were asked for, and a login is refused only if all are taken and an earlier login's own process is in one.
-- A fork never takes the last free reserved slot. A fork by a login or its descendants finds room while two are free, unless a branch around it is slowed.
+- A fork never takes the last free reserved slot. One by a login or its descendants only finds no room if at most one is free, or a branch around it is slowed.
 - A new process never takes another's slot, and a fork only finds no room if no ordinary slot is free.
 - A process can't escape its branch by outliving its parent. The governor finds it under a founder's record exactly if it descends from that founder.
 - A branch that has been condemned never gains a member. Its forks are denied, and no others are.
