@@ -1,18 +1,23 @@
 # Notes
 
 ## Open questions
-There are none. README.md gives the limits that the settled ones leave.
+- If the governor has condemned a branch and a kill then finishes it off, is it one of the three for the branch around it? I took it that it is, since the condemnation would have counted without the kill. A branch that was only slowed isn't.
+
+README.md gives the limits that the settled ones leave.
 
 ## What must always hold
 1. I can always log in: ordinary processes never take a slot that's reserved for my login, and a fork never takes the last free one. My login is refused only while an earlier login's own process, not just its descendants, is running in a reserved slot.
 2. A process can't escape its branch by outliving its parent.
 3. A condemned branch gains no new members.
-4. Nothing outside a condemned branch is ended.
+4. Nothing outside a condemned branch is ended, except by my login's `kill`.
 5. My build isn't ended just for being busy, and a runaway is slowed before it's ended.
 6. The governor works when memory has run out: it allocates nothing after it starts, and never runs out of records.
 7. A full table never gets a branch slowed when a smaller branch inside it holds half of the ordinary slots.
-8. While an ordinary slot is free, no branch is condemned unless it was slowed for copying itself, or three branches in it are slowed or were ended.
+8. While an ordinary slot is free, no branch is condemned unless it was slowed for copying itself, or three branches in it are slowed or were ended. A kill is never one of the three.
 9. A branch is never slowed for a full table unless it grew by a quarter of the ordinary slots itself, in the last hours.
+10. My login, and nothing else, can kill or spare, however full the table is.
+11. A kill leaves nothing of the branches that it names, not even an orphan, and ends nothing else.
+12. The governor never ends a spared process.
 
 ## Other rules
 - A fork takes 1 ms, and so does a new process's start. An exit frees its slot at once, so there are no zombies.
@@ -30,10 +35,14 @@ There are none. README.md gives the limits that the settled ones leave.
 - The slowed branches share a pace of a 32nd of the room each second, with at least one fork a second each. A branch's founder has a second queue, at the same pace.
 - A branch that's slowed for starting children only answers for its founder's forks. If half of it is orphans, it also answers for those of the founder's children of under 10 s, and their families.
 - Strikes needn't be consecutive. A branch isn't released within 10 s of one, unless it was slowed for a full table and there's room again.
-- At most one branch is condemned to make room at each review: the largest.
+- At most one branch is condemned to make room at each review: the largest that holds no spared process.
 - At most one branch for every 8 slots, and one more, can be slowed at once.
 - A process that's over 64 branches deep founds no branch, and is judged with its parent's.
 - The number of reviews in a `condemned` line is the branch's strikes, which can be over ten. A branch that was slowed for a full table, and then for copying itself, is reported as a copier.
 - A branch's line in the report may skip ancestors that have exited.
-- In the report, a process is innocent if no branch that it was in was ever condemned.
+- In the report, a process is innocent if no branch that it was in was ever condemned or killed. A branch that was already empty when a kill named it wasn't killed.
 - A loop has to contain a `fork` or some `work`.
+- A login may use `top`, `kill` and `spare` while its own branch is slowed, and even once it's condemned, until it's ended itself.
+- A NAME's branches are settled before a kill ends anyone. A process that's in several of them counts once.
+- A pid in a NAME is written like any other number in a script. No process has pid 0, so that matches nothing.
+- A branch that could be condemned for room gets its `kept` line even if a larger one would have gone first. One that's slowed anew, for copying itself, can get a second.
