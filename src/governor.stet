@@ -313,6 +313,12 @@ fn Governor.review_case(edit self, index: Size, now: Duration) -> Verdict {
   verdict
 }
 
+// Whether a process is a login itself, and not just descended from one.
+pub fn Governor.is_login(self, slot: Slot) -> Bool { @processes.at(slot).role is :login }
+
+// The open case on this very branch.
+pub fn Governor.case_of(self, branch: Branch) -> Case? { @cases[try @tree.at(branch).pin] }
+
 pub fn Governor.is_reaping(self) -> Bool { @condemned_cases > 0 }
 
 // Ends one condemned process, and returns its slot. Returns none if they're all gone.

@@ -2,9 +2,10 @@
 import random
 import ./governor { Governor, Notice }
 import ./lineage { Branch, Founder, Program }
-import ./policy
+import ./policy { Case }
 import ./process_table { Slot }
-import ./script { Launch, Script }
+import ./script { Command, Launch, Script }
+import ./top
 
 const fork_time = 1ms
 
@@ -33,11 +34,26 @@ pub data Tally {
   waited: Total = Total(0s),
 }
 
+pub fn Tally.running(self) -> Int { @started - @finished - @ended }
+
 pub data Ancestor { founder: Founder, has_exited: Bool }
+
+// A branch as `top` found it. Its line is eldest first.
+pub data ListedBranch { line: List<Ancestor>, live: Int, case: Case? }
+
+pub data Listing {
+  live: Int,
+  room: Size,
+  programs: List<(Program, Int)>,
+  branches: List<ListedBranch>,
+}
+
+pub type Outcome = refused | listed(Listing)
 
 pub type Entry =
   | login(Program, slot: Slot?)
   | start_refused(Program)
+  | command(Command, asker: Founder, Outcome)
   | missed(Launch)                        // It was due at or after the stop.
   | notice(Notice, line: List<Ancestor>)  // A case that has just opened has its line, eldest first.
 
@@ -199,6 +215,7 @@ fn Machine.resume(edit self, handle: Handle) {
         task.wakes_at_children = children_left
         return
       }
+      :command(command) => @obey(handle.slot, command)
       :begin_loop(level, times) => @loop_counters[counters + level] = times
       :end_loop(level, first_step) => {
         @loop_counters[counters + level] -= 1
@@ -235,6 +252,35 @@ fn Machine.leave_fork(edit self, parent: Handle) {
   @close_request(parent.slot)
   @task(parent.slot).next_step += 1
   @schedule(@now + fork_time, :resume(parent))
+}
+
+fn Machine.obey(edit self, slot: Slot, command: Command) {
+  outcome = match command {
+    :top => @top(slot)
+  }
+
+  Task { pid, program, .. } = @task(slot)
+  @history.timeline.push((@now, :command(command, Founder { pid, program }, outcome)))
+}
+
+fn Machine.top(self, asker: Slot) -> Outcome {
+  if not @governor.is_login(asker) { return :refused }
+  running = List.filled_by(@script.programs.size, program => {
+    @history.innocent[program].running() + @history.guilty[program].running()
+  })
+
+  branches = top.largest_branches(@governor.tree).map(branch => ListedBranch {
+    line: @line_of(branch),
+    live: @governor.tree.at(branch).live,
+    case: @governor.case_of(branch),
+  })
+
+  :listed(Listing {
+    live: @live,
+    room: @governor.processes.room(),
+    programs: top.commonest_programs(running),
+    branches,
+  })
 }
 
 fn Machine.reap(edit self) {

@@ -2,9 +2,9 @@
 import unicode { Align }
 import ./governor { Notice }
 import ./lineage { Founder }
-import ./machine { Ancestor, Entry, History, Tally }
+import ./machine { Ancestor, Entry, History, Listing, Outcome, Tally }
 import ./policy { Shape, Space }
-import ./script { Script }
+import ./script { Command, Script }
 
 pub fn text(script: Script, history: History) -> Text {
   sections = [
@@ -45,6 +45,8 @@ fn describe(script: Script, entry: Entry) -> Text {
       "login of {script.programs[program].name} {outcome}"
     }
     :start_refused(program) => "{script.programs[program].name} couldn't start: no room"
+    :command(command, asker, outcome) =>
+      "{spell(command)} by {name_of(script, asker)}{describe_outcome(script, outcome)}"
     :missed(launch) => {
       kind = if launch.is_login { "login" } else { "start" }
       name = script.programs[launch.program].name
@@ -52,6 +54,32 @@ fn describe(script: Script, entry: Entry) -> Text {
     }
     :notice(notice, line) => describe_notice(script, notice, line)
   }
+}
+
+fn spell(command: Command) -> Text {
+  match command {
+    :top => "top"
+  }
+}
+
+fn describe_outcome(script: Script, outcome: Outcome) -> Text {
+  match outcome {
+    :refused => " was refused: it isn't a login"
+    :listed(listing) => ": {describe_listing(script, listing)}"
+  }
+}
+
+fn describe_listing(script: Script, listing: Listing) -> Text {
+  counts = listing.programs.map(((program, count)) => "{script.programs[program].name} {count}")
+  var out = "{listing.live} alive, room for {listing.room} more\n  programs: {counts.join(", ")}"
+  for branch in listing.branches {
+    out.add("\n  {ancestry(script, branch.line)}: {branch.live} alive")
+    if branch.case is some(case) {
+      out.add(if case.is_condemned { ", condemned" } else { ", slowed" })
+    }
+  }
+
+  out
 }
 
 fn describe_notice(script: Script, notice: Notice, line: [Ancestor]) -> Text {
@@ -134,7 +162,7 @@ fn row(name: Str, tally: Tally) -> List<Text> {
     "{tally.started}",
     "{tally.finished}",
     "{tally.ended}",
-    "{tally.started - tally.finished - tally.ended}",
+    "{tally.running()}",
     if tally.finished == 0 {
       "-"
     } else {

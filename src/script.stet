@@ -4,11 +4,15 @@ import time
 import ./lineage { Program }
 import ./process_table
 
+// The steps that only a login's own process may use.
+pub type Command = | top
+
 // A loop's level is the number of loops around it, and says which counter it uses.
 pub type Step =
   | fork(Program)
   | work(shortest: Duration, longest: Duration)
   | wait(children_left: Int)
+  | command(Command)
   | begin_loop(level: Size, times: Int)
   | end_loop(level: Size, first_step: Size)
   | jump(Size)
@@ -27,7 +31,7 @@ pub data Script {
 
 pub table Problem | message: LogLine {
   bad_line        | "expected slots N, reserve N, stop TIME, program NAME or at TIME start|login NAME"
-  bad_step        | "expected fork NAME, work TIME, wait [N], repeat [N] or end"
+  bad_step        | "expected fork NAME, work TIME, wait [N], top, repeat [N] or end"
   bad_name        | "a name is made of letters, digits, dots, dashes and underscores"
   bad_number      | "expected a whole number"
   bad_time        | "expected a time such as 250ms, 10s or 2m"
@@ -112,6 +116,7 @@ fn Parser.read_step(edit self, line: Int, words: [Str]) {
     ["work", span] => @add(read_work(span))
     ["wait"] => @add(:wait(0))
     ["wait", count] => @add(:wait(read_number(count)))
+    ["top"] => @add(:command(:top))
     ["repeat"] => @loops.push(Loop { line, first_step: @steps().size, is_endless: true })
     ["repeat", count] => {
       times = read_number(count)

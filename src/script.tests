@@ -59,6 +59,8 @@ test mistake_in {
   "slots 8; reserve 0"                => (2, :bad_reserve)
   "program a; repeat 0; end; end"     => (2, :no_repeats)
   "program a; repeat; wait; end; end" => (4, :timeless_loop)
+  "program a; repeat; top; end; end"  => (4, :timeless_loop)
+  "program a; top 5; end"             => (2, :bad_step)
   "at 1s start a"                     => (1, :unknown_program)
   "program a; end; program a; end"    => (3, :name_in_use)
   "stop 1s; stop 2s"                  => (2, :set_twice)
