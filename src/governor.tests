@@ -28,6 +28,8 @@ type World {
   blamed_for_growth: Int = 0,
   spawners_condemned: Int = 0,
   kept_from_last_slot: Int = 0,
+  killed: Int = 0,
+  refused: Int = 0,
 }
 
 fn World.new(slots: Size, reserved: Size, max_depth: Size, seed: u64) -> World {
@@ -345,6 +347,91 @@ fn run_spawning_world(slots: Size, reserved: Size, seed: u64) -> World {
   run_leaks(World { ..World(slots, reserved, max_depth: 64, seed), has_copies: false }, gap: 500ms)
 }
 
+// The founders of the branches that have this name and a member. One who has exited only counts if
+// a `branch:` line would show it.
+fn World.named_founders(self, name: BranchName) -> Set<Int> {
+  var nameable = Set<Int>()
+  for slot, person in @people {
+    nameable.add(person.line[person.line.size - 1])
+    var branch = @governor.home_of(slot)
+    while branch != lineage.kernel {
+      nameable.add(@governor.tree.at(branch).founder.pid)
+      branch = @governor.tree.at(branch).parent
+    }
+  }
+
+  Set.of(@events.filter_map(event => {
+    pid = event.line[event.line.size - 1]
+    is_match = event.program == name.program and (name.pid is none or name.pid == pid)
+    if is_match and nameable.has(pid) and not @too_deep.has(pid) { pid } else { none }
+  }))
+}
+
+fn Person.is_owner(self) -> Bool { @is_login and @line.size == 1 }
+
+fn World.kill(edit self, asker: Slot, name: BranchName) {
+  var founders = @named_founders(name)
+  _ = founders.swap_remove(@people[asker].line[0])
+  ended = @governor.kill(asker, name, @now)
+  expect (ended is not none) == @people[asker].is_owner()
+  if ended is none {
+    @refused += 1
+  } else {
+    victims = @people.keys().filter(slot => @people[slot].line.any(pid => founders.has(pid)))
+    expect ended == victims.size
+    expect @governor.last_victims().count(victim => victim is not none) == victims.size
+    for slot in victims {
+      expect @governor.last_victims()[slot]
+        == @people[slot].line.first_where(pid => founders.has(pid))
+      @remove(slot)
+    }
+
+    @killed += victims.size
+  }
+
+  for slot, held in @governor.processes.slots {
+    expect (held is not none) == @people.has(u32(slot))
+  }
+
+  @check_tallies()
+}
+
+// The owner, or sometimes another process, names an ancestor of somebody's, or just its program.
+fn World.give_command(edit self) {
+  owners = @people.keys().filter(slot => @people[slot].is_owner())
+  owner = @rng.choice(owners) else return @launch(is_login: true)
+  anyone = @rng.choice(@people.keys()) else panic("the owner is alive")
+  asker = if @rng.chance(0.25) { anyone } else { owner }
+
+  pid = @rng.choice(@people[anyone].line) else panic("a line isn't empty")
+  birth = @events.first_where(event => event.line.last() == pid) else panic("it was born")
+  name = BranchName { program: birth.program, pid: if @rng.chance(0.7) { pid } else { none } }
+  @kill(asker, name)
+}
+
+fn run_owned_world(seed: u64, max_depth: Size) -> World {
+  var world = World(slots: 40, reserved: 3, max_depth, seed)
+  for _ in 0..1500 {
+    if world.rng.below(60) == 0 { world.give_command() }
+    world.step()
+  }
+
+  world
+}
+
+test "a login's commands reach exactly the branches that it names, and nobody else's do anything" (
+  seed: u64,
+  is_shallow: Bool,
+) {
+  _ = run_owned_world(seed, if is_shallow { 2 } else { 64 })
+}
+
+test "those runs with commands do get as far as killing, refusing and condemning" {
+  worlds = [u64(1), 2, 3, 4, 5].map(seed => run_owned_world(seed, 64))
+  expect worlds.sum(world => world.killed) > 50 and worlds.sum(world => world.refused) >= 5
+  expect worlds.sum(world => world.ended) > 50
+}
+
 type OrdinarySlots = Size where 1 <= it <= 40
 type ReservedSlots = Size where 1 <= it <= 12
 
@@ -528,6 +615,42 @@ test "with room to spare, it takes three slowed or ended branches to condemn the
   _ = governor.plant(starter)
   governor.review(noon)
   expect governor.changed(:condemned).has(governor.home_of(starter)) == (slowed + ended >= 3)
+}
+
+fn Governor.log_in(edit self) -> Slot { @launch(9, is_login: true, noon) else panic("it got in") }
+
+fn Governor.name_of(self, slot: Slot) -> BranchName {
+  Founder { pid, program } = @tree.at(@home_of(slot)).founder
+  BranchName { program, pid }
+}
+
+test "a killed branch is one of the three only if the governor had condemned it" {
+  was_condemned = each(true, false)
+  var governor = Governor(200, 1)
+  login = governor.log_in()
+  starter = governor.plant_family(1)
+  governor.slow(starter, :spawning, strikes: 9)
+  for _ in 0..3 {
+    runaway = governor.plant_family(2, starter)
+    governor.slow(runaway, :copying)
+    if was_condemned { governor.condemn(governor.open_cases - 1, noon) }
+    expect governor.kill(login, governor.name_of(runaway), noon) == 2
+  }
+
+  _ = governor.plant(starter)
+  governor.review(noon)
+  expect governor.changed(:emptied).size == 3 and governor.is_reaping() == was_condemned
+}
+
+test "a kill ends every orphan of a founder whose record goes with the first of them" {
+  var governor = Governor(20, 1)
+  login = governor.log_in()
+  shell = governor.plant_family(1)
+  deploy = governor.plant_family(4, shell)
+  name = governor.name_of(deploy)
+  governor.exit(shell, noon)
+  governor.exit(deploy, noon)
+  expect governor.kill(login, name, noon) == 3
 }
 
 test "the eldest ancestor that copies itself is the one that's slowed" {

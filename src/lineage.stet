@@ -19,6 +19,15 @@ pub const kernel: Branch = 0
 pub type Program = u32
 pub data Founder { pid: Int, program: Program }
 
+// Stands for every branch whose founder ran a program, or just the one that had this pid too.
+pub data BranchName { program: Program, pid: Int? = none }
+
+pub fn BranchName.matches(self, founder: Founder) -> Bool {
+  claim result == (founder.program == @program and (@pid is none or @pid == founder.pid))
+
+  founder == Founder { pid: @pid else founder.pid, program: @program }
+}
+
 pub data Record {
   founder: Founder,
   founded: Tick,
@@ -98,6 +107,31 @@ pub fn Lineage.each_child(self, branch: Branch, visit: fn(Record)) {
     visit(@records[child])
     next = @records[child].next_sibling
   }
+}
+
+// Returns the largest branch around `home` that has this name, apart from `unless`.
+pub fn Lineage.find_named(self, home: Branch, name: BranchName, unless: Branch? = none) -> Branch? {
+  proved require @is_branch(home)
+  claim if result is some(branch) {
+    @is_named_around(branch, home, name) and branch != unless
+  } else {
+    every b in 0..@records.size { not @is_named_around(b, home, name) or b == unless }
+  }
+
+  var branch = home, named: Branch? = none
+  while branch != kernel {
+    if name.matches(@records[branch].founder) and branch != unless { named = branch }
+    branch = @records[branch].parent
+  }
+
+  named
+}
+
+pub spec fn Lineage.is_named_around(self, b: Int, home: Branch, name: BranchName) -> Bool {
+  @is_branch(b)
+    and home < @records.size
+    and @records[home].is_inside(@records[b])
+    and name.matches(@records[b].founder)
 }
 
 // Whether a branch holds half of the ordinary slots, and no smaller one inside it does.

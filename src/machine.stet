@@ -1,7 +1,7 @@
 // A simulated machine, which runs a script's programs under the governor and records what happens.
 import random
 import ./governor { Governor, Notice }
-import ./lineage { Branch, Founder, Program }
+import ./lineage { Branch, BranchName, Founder, Program }
 import ./policy { Case }
 import ./process_table { Slot }
 import ./script { Command, Launch, Script }
@@ -48,7 +48,7 @@ pub data Listing {
   branches: List<ListedBranch>,
 }
 
-pub type Outcome = refused | listed(Listing)
+pub type Outcome = refused | listed(Listing) | ended(Int)
 
 pub type Entry =
   | login(Program, slot: Slot?)
@@ -58,10 +58,11 @@ pub type Entry =
   | notice(Notice, line: List<Ancestor>)  // A case that has just opened has its line, eldest first.
 
 pub data History {
-  // For each program, its processes that were outside every condemned branch.
+  // For each program, its processes that were outside every condemned or killed branch.
   innocent: List<Tally>,
   guilty: List<Tally>,
   timeline: List<(Duration, Entry)> = [],
+  killed_founders: Set<Int> = Set(),
   peak: Int = 0,
   stopped_at: Duration = 0s,
 }
@@ -114,10 +115,10 @@ type Machine {
 // Runs until there's nothing left to happen, or until the script's stop.
 //
 // Whether a process was innocent may not be known until long after it has gone. So if anything is
-// condemned, the run is repeated exactly, and tallied with hindsight.
+// condemned or killed, the run is repeated exactly, and tallied with hindsight.
 pub fn run(script: Script, seed: u64) -> History {
   history = run_once(script, seed, Set())
-  var guilty_founders = Set<Int>()
+  var guilty_founders = copy history.killed_founders
   for (_, entry) in history.timeline {
     if entry is :notice(notice, _) and notice.change is :condemned {
       guilty_founders.add(notice.founder.pid)
@@ -257,6 +258,7 @@ fn Machine.leave_fork(edit self, parent: Handle) {
 fn Machine.obey(edit self, slot: Slot, command: Command) {
   outcome = match command {
     :top => @top(slot)
+    :kill(name) => @kill(slot, name)
   }
 
   Task { pid, program, .. } = @task(slot)
@@ -283,13 +285,22 @@ fn Machine.top(self, asker: Slot) -> Outcome {
   })
 }
 
+fn Machine.kill(edit self, asker: Slot, name: BranchName) -> Outcome {
+  ended = @governor.kill(asker, name, @now) else return :refused
+  for slot in 0..@governor.last_victims().size {
+    founder = @governor.last_victims()[slot] else continue
+    @history.killed_founders.add(founder)
+    @end_task(u32(slot))
+  }
+
+  :ended(ended)
+}
+
 fn Machine.reap(edit self) {
   @is_reaping_due = false
   for _ in 0..@script.slots.ceil_div(reaping_rounds) {
     slot = @governor.reap(@now) else break
-    @close_request(slot)
-    task = @remove_task(slot)
-    @history.tally_of(task).ended += 1
+    @end_task(slot)
   }
 
   @heed_governor()
@@ -342,6 +353,12 @@ fn Machine.finish(edit self, slot: Slot) {
   edit tally = @history.tally_of(task)
   tally.finished += 1
   tally.run_time.add(@now - task.born)
+}
+
+fn Machine.end_task(edit self, slot: Slot) {
+  @close_request(slot)
+  task = @remove_task(slot)
+  @history.tally_of(task).ended += 1
 }
 
 // Wakes the parent too, if it was waiting for this.

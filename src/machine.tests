@@ -92,3 +92,59 @@ test "whatever the programs do, the owner gets in, and a quiet family beside the
   // The machine keeps its own account of who descends from a condemned founder.
   expect history.innocent.all(tally => tally.ended == 0)
 }
+
+fn outcomes(history: History) -> List<Outcome> {
+  history.timeline.filter_map(((_, entry)) => if entry is :command(_, _, outcome) {
+    outcome
+  } else {
+    none
+  })
+}
+
+test "a founder who has exited can be named, unless a branch line would skip it" {
+  history = simulate_text("""
+    at 0s start deploy; at 0s start check; at 5s login rescue
+    program deploy; fork check; fork step; end
+    program step; fork inner; end
+    program inner; work 1h; end
+    program check; work 1s; end
+    program rescue; kill step; kill deploy; end
+    """)
+
+  expect outcomes(history) == [:ended(0), :ended(1)]
+  expect history.guilty.map(tally => tally.started) == [1, 1, 1, 1, 0]
+}
+
+test "a kill counts the past members of the largest branch that it names" {
+  history = simulate_text("""
+    at 0s start sh; at 5s login rescue
+    program sh; fork check; work 2s; fork sh; end
+    program check; work 1s; end
+    program rescue; kill sh; end
+    """)
+
+  expect history.innocent[..2] == [Tally {}, Tally {}]
+  expect history.guilty[1].started == 3 and history.guilty[1].finished == 2
+}
+
+test "of two logins that kill each other at the same moment, the first is left" {
+  history = simulate_text("""
+    at 0s login rescue; at 0s login rescue
+    program rescue; kill rescue; work 1s; end
+    """)
+
+  expect history.timeline[2..] == [
+    (1ms, :command(:kill(BranchName { program: 0 }), Founder { pid: 1, program: 0 }, :ended(1))),
+  ]
+  expect history.innocent[0].finished == 1 and history.guilty[0].ended == 1
+}
+
+test "a login kills its own children, and its wait is over at once" {
+  history = simulate_text("""
+    at 0s login sh
+    program sh; fork job; fork job; kill job; wait; end
+    program job; work 1h; end
+    """)
+
+  expect history.stopped_at == 3ms and history.guilty[1].ended == 2
+}

@@ -1,7 +1,7 @@
 // Turns the history of a run into text.
 import unicode { Align }
 import ./governor { Notice }
-import ./lineage { Founder }
+import ./lineage { BranchName, Founder }
 import ./machine { Ancestor, Entry, History, Listing, Outcome, Tally }
 import ./policy { Shape, Space }
 import ./script { Command, Script }
@@ -46,7 +46,7 @@ fn describe(script: Script, entry: Entry) -> Text {
     }
     :start_refused(program) => "{script.programs[program].name} couldn't start: no room"
     :command(command, asker, outcome) =>
-      "{spell(command)} by {name_of(script, asker)}{describe_outcome(script, outcome)}"
+      "{spell(script, command)} by {name_of(script, asker)}{describe_outcome(script, outcome)}"
     :missed(launch) => {
       kind = if launch.is_login { "login" } else { "start" }
       name = script.programs[launch.program].name
@@ -56,16 +56,22 @@ fn describe(script: Script, entry: Entry) -> Text {
   }
 }
 
-fn spell(command: Command) -> Text {
+fn spell(script: Script, command: Command) -> Text {
   match command {
     :top => "top"
+    :kill(name) => "kill {spell_name(script, name)}"
   }
+}
+
+fn spell_name(script: Script, name: BranchName) -> Text {
+  script.programs[name.program].name + if name.pid is some(pid) { "[{pid}]" } else { "" }
 }
 
 fn describe_outcome(script: Script, outcome: Outcome) -> Text {
   match outcome {
     :refused => " was refused: it isn't a login"
     :listed(listing) => ": {describe_listing(script, listing)}"
+    :ended(count) => ": {processes(count)} ended"
   }
 }
 

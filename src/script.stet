@@ -1,11 +1,11 @@
 // Reads a script, which describes a machine and the programs that run on it. README.md has the
 // format.
 import time
-import ./lineage { Program }
+import ./lineage { BranchName, Program }
 import ./process_table
 
 // The steps that only a login's own process may use.
-pub type Command = | top
+pub type Command = top | kill(BranchName)
 
 // A loop's level is the number of loops around it, and says which counter it uses.
 pub type Step =
@@ -31,8 +31,9 @@ pub data Script {
 
 pub table Problem | message: LogLine {
   bad_line        | "expected slots N, reserve N, stop TIME, program NAME or at TIME start|login NAME"
-  bad_step        | "expected fork NAME, work TIME, wait [N], top, repeat [N] or end"
+  bad_step        | "expected fork NAME, work TIME, wait [N], top, kill NAME, repeat [N] or end"
   bad_name        | "a name is made of letters, digits, dots, dashes and underscores"
+  bad_pid         | "expected a name, or a name and a pid such as deploy[2]"
   bad_number      | "expected a whole number"
   bad_time        | "expected a time such as 250ms, 10s or 2m"
   bad_work        | "work takes a time above 0, or a rising range such as 1s..3s"
@@ -117,6 +118,7 @@ fn Parser.read_step(edit self, line: Int, words: [Str]) {
     ["wait"] => @add(:wait(0))
     ["wait", count] => @add(:wait(read_number(count)))
     ["top"] => @add(:command(:top))
+    ["kill", name] => @add(:command(:kill(@read_branch_name(name))))
     ["repeat"] => @loops.push(Loop { line, first_step: @steps().size, is_endless: true })
     ["repeat", count] => {
       times = read_number(count)
@@ -149,6 +151,14 @@ fn Parser.add(edit self, step: Step) { @steps().push(step) }
 
 fn Parser.find_program(self, name: Str) -> Program {
   @numbers.get(name) else fail Problem.unknown_program
+}
+
+fn Parser.read_branch_name(self, word: Str) -> BranchName {
+  (name, bracketed) = word.cut('[')
+  program = @find_program(name)
+  rest = bracketed else return BranchName { program }
+  digits = rest.strip_suffix("]") else fail Problem.bad_pid
+  BranchName { program, pid: digits.parse_digits(10) else fail Problem.bad_pid }
 }
 
 fn Parser.finish(take self) -> Script {
