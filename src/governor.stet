@@ -48,9 +48,9 @@ pub type Governor {
     }
   }
 
-  // Nothing outside a condemned branch is ended. An exit is the process's own doing, and `kill`
-  // says exactly whom it ends.
-  claim every pub method except [exit, kill] {
+  // Nothing outside a condemned branch is ended. An exit is the process's own doing. `kill` says
+  // exactly whom it ends, and `spare` that it changes nothing but marks.
+  claim every pub method except [exit, kill, spare] {
     every slot, held in old @processes.slots {
       if held is not none and not descends_from_any(held, old @condemned) {
         @processes.slots.get(slot) == some(held)
@@ -140,7 +140,9 @@ pub fn Governor.launch(edit self, program: Program, is_login: Bool, now: Duratio
   claim (result is not none) == (old @processes).has_room(role)
   claim is_only_change(old @processes.slots, @processes.slots, filled: result)
   claim if result is some(slot) {
-    @processes.at(slot).role == role and @processes.at(slot).line == [@processes.at(slot).pid]
+    @processes.at(slot).role == role
+      and @processes.at(slot).line == [@processes.at(slot).pid]
+      and not @processes.at(slot).is_spared
   }
 
   // The owner is only kept out by an earlier login's own process, and never by what one started.
@@ -150,7 +152,8 @@ pub fn Governor.launch(edit self, program: Program, is_login: Bool, now: Duratio
     }
   }
 
-  @create(lineage.kernel, proof_only([]), program, if is_login { :login } else { :ordinary }, now)
+  given: Role = if is_login { :login } else { :ordinary }
+  @create(lineage.kernel, proof_only([]), program, given, is_spared: false, now)
 }
 
 pub fn Governor.fork(edit self, parent: Slot, program: Program, now: Duration) -> Answer {
@@ -167,6 +170,11 @@ pub fn Governor.fork(edit self, parent: Slot, program: Program, now: Duration) -
     @processes.slots == old @processes.slots
   }
 
+  // A spared process's children are spared too, and no others are born so.
+  claim if result is :born(child) {
+    @processes.at(child).is_spared == (old @processes).at(parent).is_spared
+  }
+
   claim if result is :no_room { (old self).is_full() }
 
   // A fork never takes the last free reserved slot.
@@ -181,7 +189,7 @@ pub fn Governor.fork(edit self, parent: Slot, program: Program, now: Duration) -
   }
 
   @outbox_size = 0
-  Process { home, role, line, .. } = @processes.at(parent)
+  Process { home, role, is_spared, line, .. } = @processes.at(parent)
   proof condemned_if_under_case(self, parent)
   if @condemned_case(home) is some(index) {
     @cases[index].denied += 1
@@ -206,7 +214,7 @@ pub fn Governor.fork(edit self, parent: Slot, program: Program, now: Duration) -
   }
 
   @turns[parent] = none
-  :born(@create(home, line, program, role.of_child(), now) else panic("there was room"))
+  :born(@create(home, line, program, role.of_child(), is_spared, now) else panic("there was room"))
 }
 
 pub fn Governor.exit(edit self, slot: Slot, now: Duration) {
@@ -217,7 +225,9 @@ pub fn Governor.exit(edit self, slot: Slot, now: Duration) {
   @turns[slot] = none
   @next_examined[slot] = 0s
   is_ordinary = slot >= @processes.reserved_slots()
-  @tree.add_death(@processes.remove(slot).home, is_ordinary, fading.tick_at(now))
+  Process { home, is_spared, .. } = @processes.remove(slot)
+  if is_spared { @tree.count_spared(home, -1) }
+  @tree.add_death(home, is_ordinary, fading.tick_at(now))
   proof families_after(old @processes.slots, slot, none, @processes.reserved_slots())
 }
 
@@ -273,9 +283,42 @@ pub fn Governor.kill(edit self, asker: Slot, name: BranchName, now: Duration) ->
 pub fn Governor.last_victims(self) -> [Int?] { @victims[..@processes.high_water] }
 
 // Returns the pid of the eldest founder of a named branch that a slot's process is in.
-fn Governor.named_founder(self, slot: Slot, name: BranchName, unless: Branch? = none) -> Int? {
+fn Governor.named_founder(self, slot: Slot, name: BranchName, unless: Branch) -> Int? {
   process = try @processes.slots[slot]
   @tree.at(try @tree.find_named(process.home, name, unless)).founder.pid
+}
+
+// Marks every process in the named branches that isn't condemned, and returns how many there are.
+// Returns none if the asker isn't a login.
+pub fn Governor.spare(edit self, asker: Slot, name: BranchName) -> Int? {
+  spec before = old @processes.slots
+  claim never allocates
+
+  // A login can always spare, and nothing else can.
+  claim (result is not none) == ((old @processes).at(asker).role is :login)
+  claim if result is none { identical(self, old self) }
+
+  // It marks just those, counts them whether or not they were marked before, and ends nobody.
+  claim @processes.slots.size == before.size
+  claim if result is some(spared) {
+    spared == before.count(held => (old self).can_spare(held, name))
+      and every slot, held in before {
+        @processes.slots[slot] == if (old self).can_spare(held, name) { marked(held) } else { held }
+      }
+  }
+
+  if not @is_login(asker) { return none }
+  var spared = 0
+  for slot in 0..@processes.high_water {
+    Process { home, is_spared, .. } = @processes.slots[slot] else continue
+    if @tree.find_named(home, name) is none or @condemned_case(home) is not none { continue }
+    spared += 1
+    if is_spared { continue }
+    @processes.mark_spared(u32(slot))
+    @tree.count_spared(home, 1)
+  }
+
+  spared
 }
 
 // Call this once in each review interval, while any case is open.
@@ -435,6 +478,7 @@ fn Governor.create(
   ancestors: ProofOnly<List<Int>>,
   program: Program,
   role: Role,
+  is_spared: Bool,
   now: Duration,
 ) -> Slot? {
   proved require @tree.is_home_of(parent, ancestors) and every pid in ancestors { pid <= @last_pid }
@@ -445,6 +489,7 @@ fn Governor.create(
   claim if result is some(slot) {
     @processes.slots[slot] is some(child)
       and child.role == role
+      and child.is_spared == is_spared
       and child.line == ancestors + [child.pid]
       and not descends_from_any(child, @condemned)
   }
@@ -454,7 +499,15 @@ fn Governor.create(
   founder = Founder { pid: @last_pid, program }
   is_ordinary = @processes.room() > 0
   home = @tree.add_birth(parent, founder, is_ordinary, fading.tick_at(now), ancestors)
-  child = Process { pid: @last_pid, home, role, line: proof_only(ancestors + [@last_pid]) }
+  if is_spared { @tree.count_spared(home, 1) }
+  child = Process {
+    pid: @last_pid,
+    home,
+    role,
+    is_spared,
+    line: proof_only(ancestors + [@last_pid]),
+  }
+
   slot = @processes.admit(child) else panic("there was room")
   proof birth_keeps_homes(old @processes.slots, old @tree, @tree, slot, child)
   proof newborn_has_no_family(old @processes.slots, @last_pid)
@@ -826,6 +879,12 @@ spec fn is_named(held: Process?, name: BranchName, records: [Record], unless: In
       and is_in_family(held, records[b].founder.pid)
   }
 }
+
+spec fn Governor.can_spare(self, held: Process?, name: BranchName) -> Bool {
+  is_named(held, name, @tree.records, unless: none) and not descends_from_any(held, @condemned)
+}
+
+spec fn marked(held: Process?) -> Process? { Process { ..try held, is_spared: true } }
 
 // How many of these slots are held by a founder and its descendants.
 spec fn family_size(slots: [Process?], founder: Int) -> Int {

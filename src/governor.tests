@@ -2,7 +2,7 @@
 import random
 
 // A line is the pids of a process and all of its ancestors.
-data Person { line: List<Int>, program: Program, is_login: Bool }
+data Person { line: List<Int>, program: Program, is_login: Bool, is_spared: Bool = false }
 
 // A birth is a change of 1 to each branch in its line, and a death is a change of -1.
 data Event { at: Duration, line: List<Int>, program: Program, change: Int }
@@ -30,6 +30,7 @@ type World {
   kept_from_last_slot: Int = 0,
   killed: Int = 0,
   refused: Int = 0,
+  spared: Int = 0,
 }
 
 fn World.new(slots: Size, reserved: Size, max_depth: Size, seed: u64) -> World {
@@ -97,7 +98,10 @@ fn World.fork(edit self, slot: Slot) {
   expect (answer is :denied) == @is_condemned(parent)
   if answer is :born(_) | :no_room { @check_room(parent, was_found: answer is :born(_)) }
   match answer {
-    :born(child) => @add(child, parent.line, program, parent.is_login)
+    :born(child) => {
+      @add(child, parent.line, program, parent.is_login)
+      @people[child].is_spared = parent.is_spared
+    }
     :wait(until) => expect until > @now and parent.line.any(pid => @slowed_at.has(pid))
     :no_room => expect @people.size >= @ordinary_slots()
     :denied => @denied += 1
@@ -396,6 +400,40 @@ fn World.kill(edit self, asker: Slot, name: BranchName) {
   @check_tallies()
 }
 
+fn World.spare(edit self, asker: Slot, name: BranchName) {
+  founders = @named_founders(name)
+  spared = @governor.spare(asker, name)
+  expect (spared is not none) == @people[asker].is_owner()
+  if spared is none {
+    @refused += 1
+    return
+  }
+
+  chosen = @people.keys().filter(slot => {
+    @people[slot].line.any(pid => founders.has(pid)) and not @is_condemned(@people[slot])
+  })
+
+  expect spared == chosen.size
+  for slot in chosen { @people[slot].is_spared = true }
+  @spared += chosen.size
+}
+
+fn World.spared_in(self, founder: Int) -> Int {
+  @people.count((_, person) => person.is_spared and person.line.has(founder))
+}
+
+fn World.check_marks(self) {
+  for slot, person in @people {
+    expect @governor.processes.at(slot).is_spared == person.is_spared
+    var branch = @governor.home_of(slot)
+    while branch != lineage.kernel {
+      record = @governor.tree.at(branch)
+      expect record.spared == @spared_in(record.founder.pid)
+      branch = record.parent
+    }
+  }
+}
+
 // The owner, or sometimes another process, names an ancestor of somebody's, or just its program.
 fn World.give_command(edit self) {
   owners = @people.keys().filter(slot => @people[slot].is_owner())
@@ -406,7 +444,8 @@ fn World.give_command(edit self) {
   pid = @rng.choice(@people[anyone].line) else panic("a line isn't empty")
   birth = @events.first_where(event => event.line.last() == pid) else panic("it was born")
   name = BranchName { program: birth.program, pid: if @rng.chance(0.7) { pid } else { none } }
-  @kill(asker, name)
+  if @rng.chance(0.5) { @kill(asker, name) } else { @spare(asker, name) }
+  @check_marks()
 }
 
 fn run_owned_world(seed: u64, max_depth: Size) -> World {
@@ -426,10 +465,10 @@ test "a login's commands reach exactly the branches that it names, and nobody el
   _ = run_owned_world(seed, if is_shallow { 2 } else { 64 })
 }
 
-test "those runs with commands do get as far as killing, refusing and condemning" {
+test "those runs with commands do get as far as killing, sparing, refusing and condemning" {
   worlds = [u64(1), 2, 3, 4, 5].map(seed => run_owned_world(seed, 64))
   expect worlds.sum(world => world.killed) > 50 and worlds.sum(world => world.refused) >= 5
-  expect worlds.sum(world => world.ended) > 50
+  expect worlds.sum(world => world.spared) > 50 and worlds.sum(world => world.ended) > 50
 }
 
 type OrdinarySlots = Size where 1 <= it <= 40
@@ -544,7 +583,7 @@ fn Governor.home_of(self, slot: Slot) -> Branch { @processes.at(slot).home }
 // Adds a process without asking for the fork, so that nobody is slowed for it.
 fn Governor.plant(edit self, parent: Slot?, program: Program = 1, at: Duration = noon) -> Slot {
   home = parent.map(slot => @home_of(slot)) else lineage.kernel
-  @create(home, proof_only([]), program, :ordinary, at) else panic("there's room")
+  @create(home, proof_only([]), program, :ordinary, is_spared: false, at) else panic("there's room")
 }
 
 fn Governor.plant_family(edit self, size: Int, parent: Slot? = none) -> Slot {

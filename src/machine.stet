@@ -39,7 +39,7 @@ pub fn Tally.running(self) -> Int { @started - @finished - @ended }
 pub data Ancestor { founder: Founder, has_exited: Bool }
 
 // A branch as `top` found it. Its line is eldest first.
-pub data ListedBranch { line: List<Ancestor>, live: Int, case: Case? }
+pub data ListedBranch { line: List<Ancestor>, live: Int, case: Case?, holds_spared: Bool }
 
 pub data Listing {
   live: Int,
@@ -48,7 +48,7 @@ pub data Listing {
   branches: List<ListedBranch>,
 }
 
-pub type Outcome = refused | listed(Listing) | ended(Int)
+pub type Outcome = refused | listed(Listing) | ended(Int) | spared(Int)
 
 pub type Entry =
   | login(Program, slot: Slot?)
@@ -259,6 +259,7 @@ fn Machine.obey(edit self, slot: Slot, command: Command) {
   outcome = match command {
     :top => @top(slot)
     :kill(name) => @kill(slot, name)
+    :spare(name) => @spare(slot, name)
   }
 
   Task { pid, program, .. } = @task(slot)
@@ -275,6 +276,7 @@ fn Machine.top(self, asker: Slot) -> Outcome {
     line: @line_of(branch),
     live: @governor.tree.at(branch).live,
     case: @governor.case_of(branch),
+    holds_spared: @governor.tree.at(branch).spared > 0,
   })
 
   :listed(Listing {
@@ -294,6 +296,10 @@ fn Machine.kill(edit self, asker: Slot, name: BranchName) -> Outcome {
   }
 
   :ended(ended)
+}
+
+fn Machine.spare(edit self, asker: Slot, name: BranchName) -> Outcome {
+  if @governor.spare(asker, name) is some(spared) { :spared(spared) } else { :refused }
 }
 
 fn Machine.reap(edit self) {

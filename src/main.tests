@@ -718,3 +718,65 @@ test "a kill that finishes off a condemned branch isn't counted in its ended lin
     "10.010s  ended oops[1]: 5 processes ended, 58 forks delayed and 0 denied",
   ])
 }
+
+test "sparing the editor doesn't save a bomb beside it, and it's too late for the condemned"
+    with scenarios {
+  script = """
+    slots 128; at 0s start shell; at 1s login rescue
+    program shell; fork editor; work 2s; fork oops; wait; end
+    program editor; work 1m; end
+    program oops; fork oops; fork oops; work 24h; end
+    program rescue; spare editor; work 11010ms; spare oops; end
+    """
+
+  expected = """
+    128 slots, 8 reserved for login. Ran for 60.002s, with at most 43 processes at once.
+
+    Timeline
+        1.000s  login of rescue got an ordinary slot
+        1.001s  spare editor by rescue[3]: 1 process spared
+        2.006s  slowed oops[4]: it's copying itself
+                  branch: shell[1] > oops[4]
+                  evidence: 8 recent births (7 of them copies), 0 recent deaths; 8 alive, room for 109 more
+       12.006s  condemned oops[4]: it kept growing while slowed, at 10 reviews
+                  evidence: 27 recent births (26 of them copies), 0 recent deaths; 40 alive, room for 77 more
+       12.011s  spare oops by rescue[3]: 0 processes spared
+       12.047s  ended oops[4]: 40 processes ended, 56 forks delayed and 0 denied
+
+    Innocent work
+    program  started  finished  ended  running  mean run  forks  delayed  no room  waited
+    shell          1         1      0        0   60.002s      2        0        0  0.000s
+    editor         1         1      0        0   60.001s      0        0        0  0.000s
+    rescue         1         1      0        0   11.011s      0        0        0  0.000s
+
+    In condemned branches
+    program  started  finished  ended  running  mean run  forks  delayed  no room    waited
+    oops          40         0     40        0         -     64       56        0  159.234s
+
+    """
+
+  expect_report(script, expected)
+}
+
+test "a login may spare its own branch, and its later children are spared too" with scenarios {
+  script = """
+    at 0s start sh; at 1s login sh
+    program sh; fork job; spare sh[4]; fork job; spare sh[4]; spare sh[0]; top; wait; end
+    program job; work 1m; end
+    """
+
+  expect_timeline_end(script, [
+    "0.002s  spare sh[4] by sh[1] was refused: it isn't a login",
+    "0.003s  spare sh[4] by sh[1] was refused: it isn't a login",
+    "0.003s  spare sh[0] by sh[1] was refused: it isn't a login",
+    "0.003s  top by sh[1] was refused: it isn't a login",
+    "1.000s  login of sh got an ordinary slot",
+    "1.002s  spare sh[4] by sh[4]: 2 processes spared",
+    "1.003s  spare sh[4] by sh[4]: 3 processes spared",
+    "1.003s  spare sh[0] by sh[4]: 0 processes spared",
+    "1.003s  top by sh[4]: 6 alive, room for 1010 more",
+    "programs: job 4, sh 2",
+    "sh[1]: 3 alive",
+    "sh[4]: 3 alive, spared",
+  ])
+}

@@ -60,6 +60,7 @@ fn spell(script: Script, command: Command) -> Text {
   match command {
     :top => "top"
     :kill(name) => "kill {spell_name(script, name)}"
+    :spare(name) => "spare {spell_name(script, name)}"
   }
 }
 
@@ -72,6 +73,7 @@ fn describe_outcome(script: Script, outcome: Outcome) -> Text {
     :refused => " was refused: it isn't a login"
     :listed(listing) => ": {describe_listing(script, listing)}"
     :ended(count) => ": {processes(count)} ended"
+    :spared(count) => ": {processes(count)} spared"
   }
 }
 
@@ -83,6 +85,8 @@ fn describe_listing(script: Script, listing: Listing) -> Text {
     if branch.case is some(case) {
       out.add(if case.is_condemned { ", condemned" } else { ", slowed" })
     }
+
+    if branch.holds_spared { out.add(", spared") }
   }
 
   out

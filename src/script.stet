@@ -5,7 +5,7 @@ import ./lineage { BranchName, Program }
 import ./process_table
 
 // The steps that only a login's own process may use.
-pub type Command = top | kill(BranchName)
+pub type Command = top | kill(BranchName) | spare(BranchName)
 
 // A loop's level is the number of loops around it, and says which counter it uses.
 pub type Step =
@@ -31,7 +31,7 @@ pub data Script {
 
 pub table Problem | message: LogLine {
   bad_line        | "expected slots N, reserve N, stop TIME, program NAME or at TIME start|login NAME"
-  bad_step        | "expected fork NAME, work TIME, wait [N], top, kill NAME, repeat [N] or end"
+  bad_step        | "expected fork NAME, work TIME, wait [N], top, kill NAME, spare NAME, repeat [N] or end"
   bad_name        | "a name is made of letters, digits, dots, dashes and underscores"
   bad_pid         | "expected a name, or a name and a pid such as deploy[2]"
   bad_number      | "expected a whole number"
@@ -119,6 +119,7 @@ fn Parser.read_step(edit self, line: Int, words: [Str]) {
     ["wait", count] => @add(:wait(read_number(count)))
     ["top"] => @add(:command(:top))
     ["kill", name] => @add(:command(:kill(@read_branch_name(name))))
+    ["spare", name] => @add(:command(:spare(@read_branch_name(name))))
     ["repeat"] => @loops.push(Loop { line, first_step: @steps().size, is_endless: true })
     ["repeat", count] => {
       times = read_number(count)

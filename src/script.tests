@@ -43,38 +43,41 @@ fn mistake_in(text: Str) -> (Int, Problem)? {
 }
 
 test mistake_in {
-  ""                                    => none
-  "fork a"                              => (1, :bad_line)
-  "program a; spawn a; end"             => (2, :bad_step)
-  "program a/b; end"                    => (1, :bad_name)
-  "slots -4"                            => (1, :bad_number)
-  "slots 99999999999999999999"          => (1, :bad_number)
-  "stop -1s"                            => (1, :bad_time)
-  "program a; work 0s; end"             => (2, :bad_work)
-  "program a; work 2s..1s; end"         => (2, :bad_work)
-  "program a; work 100ms...3s; end"     => (2, :bad_work)
-  "slots 4194304"                       => none
-  "slots 4194305"                       => (1, :bad_slots)
-  "; slots 8"                           => (2, :bad_reserve)
-  "slots 8; reserve 0"                  => (2, :bad_reserve)
-  "program a; repeat 0; end; end"       => (2, :no_repeats)
-  "program a; repeat; wait; end; end"   => (4, :timeless_loop)
-  "program a; repeat; top; end; end"    => (4, :timeless_loop)
-  "program a; top 5; end"               => (2, :bad_step)
-  "program a; kill; end"                => (2, :bad_step)
-  "program a; kill b; end"              => (2, :unknown_program)
-  "program a; kill b[1]; end"           => (2, :unknown_program)
-  "program a; kill a[one]; end"         => (2, :bad_pid)
-  "program a; kill a[]; end"            => (2, :bad_pid)
-  "program a; kill a[1; end"            => (2, :bad_pid)
-  "program a; kill a[-1]; end"          => (2, :bad_pid)
-  "program a; kill a[1][2]; end"        => (2, :bad_pid)
-  "program a; repeat; kill a; end; end" => (4, :timeless_loop)
-  "at 1s start a"                       => (1, :unknown_program)
-  "program a; end; program a; end"      => (3, :name_in_use)
-  "stop 1s; stop 2s"                    => (2, :set_twice)
-  "program a; repeat; fork a"           => (2, :missing_end)
-  "program a; repeat; fork a; end"      => (1, :missing_end)
+  ""                                     => none
+  "fork a"                               => (1, :bad_line)
+  "program a; spawn a; end"              => (2, :bad_step)
+  "program a/b; end"                     => (1, :bad_name)
+  "slots -4"                             => (1, :bad_number)
+  "slots 99999999999999999999"           => (1, :bad_number)
+  "stop -1s"                             => (1, :bad_time)
+  "program a; work 0s; end"              => (2, :bad_work)
+  "program a; work 2s..1s; end"          => (2, :bad_work)
+  "program a; work 100ms...3s; end"      => (2, :bad_work)
+  "slots 4194304"                        => none
+  "slots 4194305"                        => (1, :bad_slots)
+  "; slots 8"                            => (2, :bad_reserve)
+  "slots 8; reserve 0"                   => (2, :bad_reserve)
+  "program a; repeat 0; end; end"        => (2, :no_repeats)
+  "program a; repeat; wait; end; end"    => (4, :timeless_loop)
+  "program a; repeat; top; end; end"     => (4, :timeless_loop)
+  "program a; top 5; end"                => (2, :bad_step)
+  "program a; kill; end"                 => (2, :bad_step)
+  "program a; kill b; end"               => (2, :unknown_program)
+  "program a; kill b[1]; end"            => (2, :unknown_program)
+  "program a; kill a[one]; end"          => (2, :bad_pid)
+  "program a; kill a[]; end"             => (2, :bad_pid)
+  "program a; kill a[1; end"             => (2, :bad_pid)
+  "program a; kill a[-1]; end"           => (2, :bad_pid)
+  "program a; kill a[1][2]; end"         => (2, :bad_pid)
+  "program a; repeat; kill a; end; end"  => (4, :timeless_loop)
+  "program a; spare b; end"              => (2, :unknown_program)
+  "program a; spare a[1.5]; end"         => (2, :bad_pid)
+  "program a; repeat; spare a; end; end" => (4, :timeless_loop)
+  "at 1s start a"                        => (1, :unknown_program)
+  "program a; end; program a; end"       => (3, :name_in_use)
+  "stop 1s; stop 2s"                     => (2, :set_twice)
+  "program a; repeat; fork a"            => (2, :missing_end)
+  "program a; repeat; fork a; end"       => (1, :missing_end)
 }
 
 test "a damaged script is read or refused, without a panic" (position: u16, new_byte: u8?) {

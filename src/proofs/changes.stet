@@ -88,6 +88,21 @@ pub spec fn is_repinning(before: [Record], after: [Record], pinned: Branch, pin:
     }
 }
 
+// Each branch around `home` has gained this many spared members, and nobody has come or gone.
+pub spec fn is_sparing(before: [Record], after: [Record], home: Branch, change: Int) -> Bool {
+  has_same_shape(before, after)
+    and has_same_holders(before, after)
+    and home < after.size
+    and every b in 0..after.size {
+      if after[b].is_linked {
+        after[b].live == before[b].live
+          and after[b].slots == before[b].slots
+          and after[b].spared
+            == before[b].spared + if before[home].is_inside(before[b]) { change } else { 0 }
+      }
+    }
+}
+
 // Records may have been dropped, but each that's left stands for the same branch.
 pub spec fn has_no_new_branch(before: [Record], after: [Record]) -> Bool {
   after.size == before.size and every b in 0..after.size {
