@@ -9,7 +9,7 @@ import ./process_table { Process, ProcessTable, Role, Slot }
 // With `wait`, the process has to ask again at that time. Only a condemned process is denied.
 pub type Answer = born(Slot) | wait(until: Duration) | no_room | denied
 
-pub type Change = slowed | released | condemned | emptied
+pub type Change = slowed | released | kept | condemned | emptied
 
 // A change to a case, and the evidence at the time.
 pub data Notice {
@@ -56,6 +56,18 @@ pub type Governor {
         @processes.slots.get(slot) == some(held)
       }
     }
+  }
+
+  // A spared process keeps its slot and its mark until it exits or a login kills it.
+  claim every pub method except [exit, kill] {
+    every slot, held in old @processes.slots {
+      if is_marked(held) { @processes.slots.get(slot) == some(held) }
+    }
+  }
+
+  // No condemned branch holds a spared process.
+  claim every held in @processes.slots {
+    not (is_marked(held) and descends_from_any(held, @condemned))
   }
 
   // The reserve keeps its size.
@@ -392,7 +404,11 @@ fn Governor.review_case(edit self, index: Size, now: Duration) -> Verdict {
   spec own = (old @cases)[index].branch
   claim @open_cases >= index and (old @condemned).is_prefix_of(@condemned)
   claim @tree.records.size == (old @tree.records).size
-  claim @outbox_size == old @outbox_size + Int(result is :condemn | :release)
+  claim @outbox_size
+    == old @outbox_size + Int(
+      result is :condemn | :release
+        or (result is :reprieve and not (old @cases)[index].was_reprieved)
+    )
   claim is_fairly_reviewed(old self, self, own, now)
   claim every b in 0..@tree.records.size { b == own or is_untouched(old self, self, b) }
   claim every b in 0..@tree.records.size {
@@ -406,10 +422,13 @@ fn Governor.review_case(edit self, index: Size, now: Duration) -> Verdict {
   verdict = @cases[index].verdict(found, now)
   @cases[index].peak = max(@cases[index].peak, found.size)
   @cases[index].leaves_orphans = found.leaves_orphans
-  if verdict is :strike | :condemn | :condemn_for_room { @cases[index].add_strike(now) }
+  if verdict is :strike | :reprieve | :condemn | :condemn_for_room { @cases[index].add_strike(now) }
   match verdict {
     :condemn => @condemn(index, now)
     :release => @close_case(index, :released, now)
+    :reprieve => if not replace(edit @cases[index].was_reprieved, true) {
+      @announce(:kept, index, now)
+    }
     :keep | :strike | :condemn_for_room => {}
   }
 
@@ -694,6 +713,7 @@ fn Governor.examine(self, branch: Branch, shape: Shape, now: Duration) -> Findin
     and result.held == family_size(ordinary, founder)
   claim result.space.slots == ordinary.size
     and result.space.room == ordinary.count(held => held is none)
+  claim result.holds_spared == (spared_in(@processes.slots, founder) > 0)
   claim result.inner_cases == lineage.pins_below(@tree.records, founder)
   claim result.size
     == if shape is :spawning {
@@ -728,6 +748,7 @@ fn Governor.examine(self, branch: Branch, shape: Shape, now: Duration) -> Findin
     live: record.live,
     held: record.slots,
     leaves_orphans: orphans * 2 >= record.live,
+    holds_spared: record.spared > 0,
     inner_cases: record.pins - u32(record.pin is not none),
     space: @space(),
   }
@@ -766,6 +787,7 @@ fn Governor.condemn(edit self, index: Size, now: Duration) {
 
   // This is checked against the process table and true ancestry, and not against the findings.
   proved require has_had_warnings(@cases[index], now)
+  proved require spared_in(@processes.slots, founder) == 0
   proved require @cases[index].shape is :copying
     or @starts_runaways(founder)
     or @is_crowding(founder)
@@ -884,11 +906,17 @@ spec fn Governor.can_spare(self, held: Process?, name: BranchName) -> Bool {
   is_named(held, name, @tree.records, unless: none) and not descends_from_any(held, @condemned)
 }
 
+spec fn is_marked(held: Process?) -> Bool { held is some(process) and process.is_spared }
 spec fn marked(held: Process?) -> Process? { Process { ..try held, is_spared: true } }
 
 // How many of these slots are held by a founder and its descendants.
 spec fn family_size(slots: [Process?], founder: Int) -> Int {
   slots.count(held => is_in_family(held, founder))
+}
+
+// How many of those are spared.
+spec fn spared_in(slots: [Process?], founder: Int) -> Int {
+  slots.count(held => is_marked(held) and is_in_family(held, founder))
 }
 
 // It has had ten strikes, and asked for a fork in the last second.
@@ -926,13 +954,14 @@ spec fn Governor.is_to_blame_for_table(self, branch: Int, now: Duration) -> Bool
 
 // A review gives a branch one strike at most, and only if it asked for a fork in the last second,
 // and has grown past its peak or finds the table full. A copier's tenth such strike always condemns
-// it.
+// it, unless it holds a spared process.
 spec fn is_fairly_reviewed(before: Governor, after: Governor, b: Int, now: Duration) -> Bool {
   was = before.case_on(b) else return after.case_on(b) is none
   live = before.tree.records[b].live
   is_pressing = now - was.last_pressed <= 1s
   is_due = was.shape is :copying
     and not was.is_condemned
+    and before.tree.records[b].spared == 0
     and was.strikes >= 9
     and is_pressing
     and live > max(was.peak, 0)

@@ -81,3 +81,19 @@ test "a branch that was slowed for a full table may grow once it isn't, and is r
   expect verdict_on(:spreading, size: 101, inner_cases: 0, room: 200) == :keep
   expect verdict_on(:spreading, size: 101, inner_cases: 0, room: 201) == :release
 }
+
+test "a spared process turns a condemnation into a reprieve, and changes no other verdict" {
+  case = Case { ..slowed, shape: each(Shape.all), strikes: each(0, 8, 9, 14) }
+  found = Findings {
+    ..growing,
+    size: each(100, 101),
+    growth: each(0, 500),
+    held: each(99, 100),
+    inner_cases: each(0, 3),
+    space: Space { slots: 1600, room: each(0, 1, 800) },
+  }
+
+  usual = case.verdict(found, 11s)
+  expect case.verdict(Findings { ..found, holds_spared: true }, 11s)
+    == if usual is :condemn | :condemn_for_room { :reprieve } else { usual }
+}

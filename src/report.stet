@@ -109,6 +109,7 @@ fn describe_notice(script: Script, notice: Notice, line: [Ancestor]) -> Text {
 
       "released {name}: {reason}, with {notice.live} alive; {delayed}"
     }
+    :kept => "kept {name}: it holds a spared process"
     :condemned => "condemned {name}: {offense(case.shape)}, at {case.strikes} reviews\n"
       + "  evidence: {evidence(notice)}"
     :emptied if case.is_condemned =>

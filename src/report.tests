@@ -29,7 +29,7 @@ fn line_after_review(case: Case, found: Findings) -> Text? {
   change: Change = match case.verdict(found, case.last_pressed) {
     :release => :released
     :condemn | :condemn_for_room => :condemned
-    :keep | :strike => return none
+    :keep | :strike | :reprieve => return none
   }
 
   notice = Notice {
