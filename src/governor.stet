@@ -87,7 +87,7 @@ pub type Governor {
 
   // A login has no parent, so nothing that was forked passes for one.
   claim every held in @processes.slots {
-    if held is some(process) and process.role is :login { process.line.size == 1 }
+    if held is some(process) and process.role is :login { process.line == [process.pid] }
   }
 
   // A process is under a record exactly if it descends from the record's founder, whoever has
@@ -96,8 +96,10 @@ pub type Governor {
   claim are_residents_counted(@processes.slots, @tree.records)
   claim are_pids_spent(@processes.slots, @tree.records, @last_pid)
 
-  // A record's numbers of members and of ordinary slots are those of its founder's whole family.
+  // A record's numbers of members, ordinary slots and spared are those of its founder's whole
+  // family.
   claim are_members_counted(@processes.slots, @processes.reserved_slots(), @tree.records)
+  claim are_spared_counted(@processes.slots, @tree.records)
   claim @tree.ordinary_slots == @processes.ordinary_slots()
 
   // There are two records for each process and each case that there could be.
@@ -241,6 +243,7 @@ pub fn Governor.exit(edit self, slot: Slot, now: Duration) {
   if is_spared { @tree.count_spared(home, -1) }
   @tree.add_death(home, is_ordinary, fading.tick_at(now))
   proof families_after(old @processes.slots, slot, none, @processes.reserved_slots())
+  proof spared_after(old @processes.slots, slot, none)
 }
 
 // Ends every process in the named branches, apart from the asker's own branch, and returns how many
@@ -274,14 +277,32 @@ pub fn Governor.kill(edit self, asker: Slot, name: BranchName, now: Duration) ->
   if not @is_login(asker) { return none }
 
   // They're all found first, since a death can drop the record of a founder who has exited.
-  own = @processes.at(asker).home
+  own = @processes.at(asker).pid
   searched = @processes.high_water
   for slot in 0..searched {
+    invariant every seen in 0..slot {
+      seen < @victims.size
+        and (@victims[seen] is not none)
+          == is_named(before[seen], name, old @tree.records, unless: login)
+    }
+
     @victims[slot] = @named_founder(u32(slot), name, unless: own)
   }
 
   var ended = 0
   for slot in 0..searched {
+    invariant @processes.slots.size == before.size
+    invariant ended
+      == before[..slot].count(held => is_named(held, name, old @tree.records, unless: login))
+    invariant every i, held in before {
+      @processes.slots[i]
+        == if i < slot and is_named(held, name, old @tree.records, unless: login) {
+          none
+        } else {
+          held
+        }
+    }
+
     if @victims[slot] is none { continue }
     @exit(u32(slot), now)
     ended += 1
@@ -295,7 +316,9 @@ pub fn Governor.kill(edit self, asker: Slot, name: BranchName, now: Duration) ->
 pub fn Governor.last_victims(self) -> [Int?] { @victims[..@processes.high_water] }
 
 // Returns the pid of the eldest founder of a named branch that a slot's process is in.
-fn Governor.named_founder(self, slot: Slot, name: BranchName, unless: Branch) -> Int? {
+fn Governor.named_founder(self, slot: Slot, name: BranchName, unless: Int) -> Int? {
+  claim (result is not none) == is_named(@processes.slots[slot], name, @tree.records, unless)
+
   process = try @processes.slots[slot]
   @tree.at(try @tree.find_named(process.home, name, unless)).founder.pid
 }
@@ -322,15 +345,39 @@ pub fn Governor.spare(edit self, asker: Slot, name: BranchName) -> Int? {
   if not @is_login(asker) { return none }
   var spared = 0
   for slot in 0..@processes.high_water {
-    Process { home, is_spared, .. } = @processes.slots[slot] else continue
-    if @tree.find_named(home, name) is none or @condemned_case(home) is not none { continue }
-    spared += 1
-    if is_spared { continue }
-    @processes.mark_spared(u32(slot))
-    @tree.count_spared(home, 1)
+    invariant @processes.slots.size == before.size
+    invariant has_same_founders(old @tree.records, @tree.records)
+    invariant spared == before[..slot].count(held => (old self).can_spare(held, name))
+    invariant every i, held in before {
+      @processes.slots[i]
+        == if i < slot and (old self).can_spare(held, name) { marked(held) } else { held }
+    }
+
+    if @spare_if_named(u32(slot), name) { spared += 1 }
   }
 
   spared
+}
+
+// Returns whether the slot has a process that's named and isn't condemned.
+fn Governor.spare_if_named(edit self, slot: Slot, name: BranchName) -> Bool {
+  spec held = (old @processes.slots)[slot]
+  claim result == (old self).can_spare(held, name)
+  claim @processes.slots
+    == (old @processes.slots).with_item_at(slot, if result { marked(held) } else { held })
+  claim has_same_founders(old @tree.records, @tree.records)
+
+  Process { home, is_spared, .. } = @processes.slots[slot] else return false
+  proof condemned_if_under_case(self, slot)
+  if @tree.find_named(home, name) is none or @condemned_case(home) is not none { return false }
+  if not is_spared {
+    @processes.mark_spared(slot)
+    @tree.count_spared(home, 1)
+    proof families_after(old @processes.slots, slot, marked(held), @processes.reserved_slots())
+    proof spared_after(old @processes.slots, slot, marked(held))
+  }
+
+  true
 }
 
 // Call this once in each review interval, while any case is open.
@@ -532,6 +579,7 @@ fn Governor.create(
   proof newborn_has_no_family(old @processes.slots, @last_pid)
   proof newborn_has_no_family((old @processes.slots)[@processes.reserved_slots()..], @last_pid)
   proof families_after(old @processes.slots, slot, child, @processes.reserved_slots())
+  proof spared_after(old @processes.slots, slot, child)
   slot
 }
 

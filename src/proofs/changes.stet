@@ -42,6 +42,7 @@ pub spec fn Record.is_newborn(self, child: Founder, ancestors: [Int], is_ordinar
     and @residents == 1
     and @live == 1
     and @slots == Int(is_ordinary)
+    and @spared == 0
     and @pin is none
 }
 
@@ -82,9 +83,7 @@ pub spec fn is_repinning(before: [Record], after: [Record], pinned: Branch, pin:
         and after[b].pin == if b == pinned { pin } else { before[b].pin }
     })
     and every b in 0..after.size {
-      if after[b].is_linked {
-        after[b].live == before[b].live and after[b].slots == before[b].slots
-      }
+      if after[b].is_linked { after[b].has_gained(before[b], 0, false) }
     }
 }
 
@@ -115,7 +114,9 @@ pub spec fn Record.is_same_branch(self, before: Record) -> Bool {
 }
 
 pub spec fn Record.has_gained(self, before: Record, members: Int, are_ordinary: Bool) -> Bool {
-  @live == before.live + members and @slots == before.slots + if are_ordinary { members } else { 0 }
+  @live == before.live + members
+    and @slots == before.slots + (if are_ordinary { members } else { 0 })
+    and @spared == before.spared
 }
 
 // What holds even while some records are waiting to be dropped.

@@ -122,6 +122,7 @@ spec fn is_counted_up_to(
   live: Int,
   slots: Int,
   pins: Int,
+  spared: Int,
 ) -> Bool {
   has_same_shape(before, after)
     and has_same_holders(before, after)
@@ -135,6 +136,7 @@ spec fn is_counted_up_to(
           and after[b].live == before[b].live + (if is_done { live } else { 0 })
           and after[b].slots == before[b].slots + (if is_done { slots } else { 0 })
           and after[b].pins == before[b].pins + (if is_done { pins } else { 0 })
+          and after[b].spared == before[b].spared + (if is_done { spared } else { 0 })
       }
     }
 }

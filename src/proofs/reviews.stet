@@ -24,6 +24,7 @@ spec fn has_same_founder(before: Governor, after: Governor, b: Int) -> Bool {
     and b < after.tree.records.size
     and after.tree.records[b].founder == before.tree.records[b].founder
     and after.tree.records[b].live == before.tree.records[b].live
+    and after.tree.records[b].spared == before.tree.records[b].spared
 }
 
 spec fn is_untouched(before: Governor, after: Governor, b: Int) -> Bool {
@@ -61,6 +62,7 @@ spec fn Governor.is_in_the_way(self, b: Int, now: Duration) -> Bool {
     and @case_on(b) is some(case)
     and has_had_warnings(case, now)
     and @is_crowding(@tree.records[b].founder.pid)
+    and @tree.records[b].spared == 0
 }
 
 proof fn untouched_then_reviewed(

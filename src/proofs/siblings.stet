@@ -87,6 +87,7 @@ spec fn Record.has_contents_of(self, other: Record) -> Bool {
     and @residents == other.residents
     and @live == other.live
     and @slots == other.slots
+    and @spared == other.spared
     and @halves == other.halves
     and @pin == other.pin
     and @pins == other.pins
