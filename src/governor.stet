@@ -291,7 +291,6 @@ pub fn Governor.kill(edit self, asker: Slot, name: BranchName, now: Duration) ->
 
   var ended = 0
   for slot in 0..searched {
-    invariant @processes.slots.size == before.size
     invariant ended
       == before[..slot].count(held => is_named(held, name, old @tree.records, unless: login))
     invariant every i, held in before {
@@ -345,7 +344,6 @@ pub fn Governor.spare(edit self, asker: Slot, name: BranchName) -> Int? {
   if not @is_login(asker) { return none }
   var spared = 0
   for slot in 0..@processes.high_water {
-    invariant @processes.slots.size == before.size
     invariant has_same_founders(old @tree.records, @tree.records)
     invariant spared == before[..slot].count(held => (old self).can_spare(held, name))
     invariant every i, held in before {

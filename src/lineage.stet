@@ -134,7 +134,6 @@ pub fn Lineage.find_named(self, home: Branch, name: BranchName, unless: Int? = n
       }
     }
 
-    proof walk_up(self, branch)
     founder = @records[branch].founder
     if name.matches(founder) and founder.pid != unless { named = branch }
     branch = @records[branch].parent
@@ -422,7 +421,6 @@ pub fn Lineage.pin(edit self, pinned: Branch, number: u32) {
   spec settled = @records
   @records[pinned].pin = number
   proof halves_after(settled, @records, kernel, @ordinary_slots)
-  proof holders_after(old @records, @records, pinned)
   proof pins_after(old @records, @records, pinned)
   proof recount_keeps_lists(old @records, @records)
   proof same_parents_keep_lines(old @records, @records, old @unused.is_taken)
