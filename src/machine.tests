@@ -70,10 +70,9 @@ table Line   | text: Str {
   wait       | "wait"
 }
 
-test "whatever the programs do, the owner gets in, and a quiet family beside them is spared" (
-  lines: List<(Name, Line, Name)>,
-) {
-  var text = "slots 50; reserve 1; stop 25s; at 0s start editor; at 0s start a; at 1s start b; at 9s login owner"
+// The four programs that these lines make up.
+fn generated_programs(lines: [(Name, Line, Name)]) -> Text {
+  var text = ""
   for name in Name.all {
     text.add("; program {name}; work 100ms")
     for (program, line, child) in lines {
@@ -83,6 +82,14 @@ test "whatever the programs do, the owner gets in, and a quiet family beside the
     text.add("; end")
   }
 
+  text
+}
+
+test "whatever the programs do, the owner gets in, and a quiet family beside them is spared" (
+  lines: List<(Name, Line, Name)>,
+) {
+  var text = "slots 50; reserve 1; stop 25s; at 0s start editor; at 0s start a; at 1s start b; at 9s login owner"
+  text.add(generated_programs(lines))
   text.add("; program owner; work 1s; end; program editor; fork spell; work 20s; wait; end")
   history = simulate_text("{text}; program spell; work 20s; end")
 
@@ -147,4 +154,23 @@ test "a login kills its own children, and its wait is over at once" {
     """)
 
   expect history.stopped_at == 3ms and history.guilty[1].ended == 2
+}
+
+test "whatever a shell's other children do, a spared editor saves it, and kills leave just those two" (
+  lines: List<(Name, Line, Name)>,
+) {
+  history = simulate_text("""
+    slots 50; reserve 1; stop 61s; at 0s start shell; at 500ms login guard; at 1m login rescue
+    program shell; fork editor; work 1s; fork jobs; work 1h; end
+    program editor; work 1h; end
+    program guard; spare editor; end
+    program rescue; kill jobs; end
+    program jobs; fork a; repeat 40; fork b; work 200ms; end; end
+    {generated_programs(lines)}
+    """)
+
+  expect history.innocent[..4].map(tally => (tally.running(), tally.finished))
+    == [(1, 0), (1, 0), (0, 1), (0, 1)]
+  expect (history.innocent[4..] + history.guilty).all(tally => tally.running() == 0)
+  expect history.innocent.all(tally => tally.ended == 0)
 }
