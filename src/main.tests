@@ -58,6 +58,7 @@ test "each way to fail has its exit code" with scenarios {
 const bomb_demo: [u8] = embed "../demo/bomb.forks"
 const leak_demo: [u8] = embed "../demo/leak.forks"
 const full_demo: [u8] = embed "../demo/full.forks"
+const rescue_demo: [u8] = embed "../demo/rescue.forks"
 
 fn report_on(demo: [u8], options: Str = "") -> Text {
   run_command("{options} -", input: demo.utf8_lossy()).stdout
@@ -110,6 +111,17 @@ test "the other demos do what their comments say" with scenarios {
     rescue = full.lines().first_where(line => line.starts_with("rescue")) else panic("it ran")
     expect rescue.words().list()
       == ["rescue", "1", "1", "0", "0", "0.022s", "1", "0", "0", "0.000s"]
+  })
+}
+
+test "in the demo of a rescue, the shell is kept, the leaks are killed and the editor finishes"
+    with scenarios {
+  with_tool(() => {
+    report = report_on(rescue_demo)
+    expect report.contains("kept shell[1]") and not report.contains("condemned shell")
+    expect report.contains("rescue got a reserved slot")
+    expect report.contains("kill drip by rescue[122]: 118 processes ended")
+    expect report.lines().any(line => line.words().list() is ["editor", "1", "1", "0", ..])
   })
 }
 
