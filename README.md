@@ -1,6 +1,6 @@
 # forkguard
 
-A process governor that tells a busy build from runaway self-copying. It slows the guilty branch of the process tree, ends it if it keeps growing, and keeps room for the owner to log in. The governor is written as kernel code, with preallocated records and integer arithmetic. This command runs it on a simulated machine, with process families from a script, so nothing real is forked.
+A process governor that tells a busy build from runaway self-copying. It slows the guilty branch of the process tree, ends it if it keeps growing, and keeps room for the owner to log in, see what's running, and kill it or spare it. The governor is written as kernel code, with preallocated records and integer arithmetic. This command runs it on a simulated machine, with process families from a script, so nothing real is forked.
 
     stet build
     tmp/main demo/bomb.forks
@@ -15,7 +15,7 @@ The report has a timeline, and then a table each for innocent work and for the c
                evidence: 237 recent births (236 of them copies), 91 recent deaths; 219 alive, room for 762 more
     13.038s  ended oops[212]: 215 processes ended, 498 forks delayed and 8 denied
 
-"Innocent" there only means outside every condemned branch, so a build that was ended by mistake is listed with the condemned. In the tables, `forks` counts those that a program asked for, `delayed` those that the governor held back, and `no room` those that found the table full. `waited` is the time lost to both. demo/ also has a leak of orphans beside a wide build, and a login to a full table.
+"Innocent" there only means outside every condemned or killed branch, so a build that was ended by mistake is listed with the condemned. In the tables, `forks` counts those that a program asked for, `delayed` those that the governor held back, and `no room` those that found the table full. `waited` is the time lost to both. demo/ also has a leak of orphans beside a wide build, a login to a full table, and a rescue with `top`, `kill` and `spare`.
 
 Give `-` to read the script from standard input, and `--seed N` to draw other times from its ranges. The exit code is 1 for a mistake in the script, 2 for a wrong option or an unreadable file, and 3 if the report couldn't be written.
 
@@ -42,6 +42,33 @@ Give `-` to read the script from standard input, and `--seed N` to draw other ti
 
 A `start` or a `login` that's due at or after the `stop` never happens. Each gets a line at the end of the timeline, such as `start of make never happened: it was due at 600.000s`, by when it was due and then in the script's order. The exit code is still 0.
 
+## What a login can do
+
+    program rescue
+      spare editor      # every branch whose founder ran editor
+      top
+      kill drip[3]      # only the one whose founder had pid 3 too
+    end
+
+These steps take no time and no slot, and are never delayed. Only a login's own process may use them. Any other, even a login's child, gets a line such as `kill sh by sh[1] was refused: it isn't a login`, and goes on. From demo/rescue.forks:
+
+       1.001s  spare editor by guard[7]: 1 process spared
+     590.061s  kept shell[1]: it holds a spared process
+    1200.001s  top by rescue[122]: 121 alive, room for 0 more
+                 programs: child 116, drip 2, shell 1, editor 1, rescue 1
+                 shell[1]: 120 alive, slowed, spared
+                 shell[1] > drip[3]: 59 alive
+                 shell[1] > drip[4]: 59 alive
+    1200.001s  kill drip by rescue[122]: 118 processes ended
+
+**`top`** lists the five commonest programs, with ties in order of definition, and the five largest branches, with ties to the lower pid. It leaves out a branch of one process, and any that has three quarters of its processes in a single branch inside it. `slowed` and `condemned` are said of that very branch, and `spared` of any process in it.
+
+**A name** may be that of a founder who has exited, unless a `branch:` line would skip it. A process that's too deep to found a branch can't be named. An unknown program or a malformed pid is a mistake in the script, and a name that matches nothing counts 0.
+
+**`kill`** ends every process in the named branches at once, even if it's slowed, condemned or spared. The login's own branch is never named, but branches inside it and other logins may be. The tables count killed branches as condemned, with all their past members. A slowed or condemned branch that's emptied gets its usual closing line when the governor next notices, and an `ended` line counts only those that the governor ended. A kill isn't one of the three that can condemn a branch around it.
+
+**`spare`** marks every process in the named branches for life, and their later children too. The login may name its own. It's too late for a condemned process, which is neither marked nor counted. A branch that holds a spared process is slowed, given strikes and released like any other, but never condemned. It gets a `kept` line the first time in each slowing that it's fit to be, and once its spared processes have gone, it can be condemned at its next strike.
+
 ## How it decides
 
 Every process founds a branch, which holds all its descendants. Each branch counts its births and deaths, and the counts halve every 10 seconds. *Growth* is births less deaths, so a build that finishes jobs as fast as it starts them has none. Growth *in the last hours* is the same, but halves every hour. *Room* is the number of free ordinary slots.
@@ -60,7 +87,7 @@ When no ordinary slot is free, a login takes a reserved one. So may its descenda
 
 A fork from outside the branch that's to blame for a full table just finds no room, and is tried again for as long as the table stays full. So does every fork if nobody is to blame, as when the smallest branch that holds half stopped growing hours ago.
 
-A fork looks at no more than 64 ancestors. It may also look at its process's children, but the more there are, the less often it does. A run takes about 400 bytes a slot. A build of four million forks is simulated in under two seconds, a bomb on the largest table in about half a minute, and a leak that fills that table in about two minutes.
+A fork looks at no more than 64 ancestors. It may also look at its process's children, but the more there are, the less often it does. A command looks at every process and its ancestors. A run that fills the table takes about 300 bytes a slot, or 500 if a kill names millions of branches. A build of four million forks is simulated in under two seconds, a bomb on the largest table in about half a minute, and a leak that fills that table in about two minutes.
 
 ## What it can't tell apart
 
@@ -72,8 +99,9 @@ A fork looks at no more than 64 ancestors. It may also look at its process's chi
 - A bomb that's too slow to be seen copying itself loses only a part each time that it fills the table, and the rest grows back. On 64 slots, one that doubles every 5 to 10 minutes goes on like that all day.
 - When a runaway fills the table, a slowed build that holds a 16th of it may be ended first, even before a far larger slow leak. To the governor that looks just like a small leak beside an init with hundreds of daemons.
 - An init that's still starting daemons when the table fills can be taken for a leak of orphans, and ended with them.
-- If a runaway fills the table without holding half, the shell that started it may be blamed instead, and ended with it. Blame is settled when a branch is slowed, so the shell isn't spared if the runaway comes to hold half afterwards.
+- If a runaway fills the table without holding half, the shell that started it may be blamed instead, and ended with it. Blame is settled when a branch is slowed, so the shell isn't let off if the runaway comes to hold half afterwards.
 - A loop that starts a bomb every few seconds may never be slowed itself. Then only its bombs are ended, one after another. On a small table that can keep everyone else short of room for as long as the loop runs.
+- A runaway that's spared, or whose blame falls on a shell with a spared process in it, is slowed but never ended. It can keep the table full until the owner kills it. That includes a bomb that runs the same program as that shell, since the eldest copier is blamed.
 - A copy is a descendant that runs the same program. That wouldn't tell a real recursive make from a bomb.
 
 ## What's proved
@@ -85,23 +113,28 @@ The proofs keep every process's whole line of ancestors, which the running gover
 - A new process never takes another's slot, and a fork only finds no room if no ordinary slot is free.
 - A process can't escape its branch by outliving its parent. The governor finds it under a founder's record exactly if it descends from that founder.
 - A branch that has been condemned never gains a member. Its forks are denied, and no others are.
-- Nothing outside a condemned branch is ended, and the governor only reports that it has nobody to end when all of those are gone.
+- Nothing outside a condemned branch is ended except by a kill, and the governor only reports that it has nobody to end when all of those are gone.
+- A login's own process can always kill and spare, however full the table is. If any other asks, nothing changes.
+- A kill ends and counts exactly the processes that are, or descend from, a named founder other than the login itself. It never ends that login, and adds to no branch's count of ended branches. A founder is named if it matches and still has a record. Which founders keep one is only tested.
+- A spare marks and counts exactly the processes in the named branches that aren't condemned, and ends nobody. Otherwise a process is only marked at birth, exactly if its parent is.
+- The governor never ends a spared process, or condemns a branch that holds one. It keeps its slot and its mark until it exits or is killed.
 - Only a review condemns a branch, and only one that's slowed and has ten strikes. A review gives one strike at most, and only if the branch has a fork noted in the last second, and is larger than the peak that was noted or finds the table full.
 - A branch that wasn't slowed for copying itself is only condemned if three branches in it are slowed or were ended, or if no ordinary slot is free and it holds a 16th of them. Those are the true numbers, as a count of the whole table would give them.
-- A branch that was slowed for copying itself and has nine strikes is always condemned, if it has a fork noted in the last second and is larger than its peak.
+- A branch that was slowed for copying itself and has nine strikes is always condemned, if it has a fork noted in the last second and is larger than its peak, unless it holds a spared process.
 - A branch is only slowed for a full table if no ordinary slot is free, it holds half of them, and no branch inside it that has a record does. Its own count of growth in the last hours is also at least a quarter of them, rounded down, and at least 8. That the count is right is only tested.
-- The governor allocates no memory after it's created, and never runs out of records for the family tree or of room for its notices.
+- The governor allocates no memory after it's created, even to kill or spare, and never runs out of records for the family tree or of room for its notices.
 
 The proofs stop at the governor's methods, and cover the calls that return. It's checked at run time that no count overflows, that the clock doesn't go back, and that a slot which forks or exits is in use. The claims are in src/governor.stet, src/lineage.stet, src/policy.stet and src/process_table.stet, and src/proofs/ has their terms and lemmas.
 
 ## What's only tested
 
 - The fading counts, and so each branch's growth and copies. In random runs, the recent counts in every notice are compared with exact decay, in a model that forgets no ancestor.
-- Who is slowed for copying itself or for starting children, at what pace, and when it's released. So are which forks are noted against a branch, that the largest is the one that goes to make room, and that a full table is blamed on anyone at all.
+- Who is slowed for copying itself or for starting children, at what pace, and when it's released. So are which forks are noted against a branch, that the largest with no spared process is the one that goes to make room, and that a full table is blamed on anyone at all.
 - That a family is slowed for copying itself just the same whether or not its shell has exited, and that a fast leak of orphans is ended once it has filled the table. Nothing proves that a runaway is ever slowed.
-- That a shell, an editor and a build are spared. These tests take who is innocent from the script, and run on generated machines that already have daemons:
+- That a shell, an editor and a build are left alone without a `spare`. These tests take who is innocent from the script, and run on generated machines that already have daemons:
   - Work that fits is never ended or short of room, however full the machine is.
   - If innocent work needs under half of the table, none of eight kinds of runaway takes the shell or the editor with it, nor a build that needs under a 16th.
   - However crowded the machine is, innocent work is only ended when the table is full.
+- What `top` lists and who may use it, when a `kept` line is printed, and how the tables count a kill.
 - That the timeline's reasons are what the review found, and that it accounts for every `start` and `login` that didn't run.
 - The script reader, the rest of the report, and the simulated machine, which tells the governor of each fork and exit and calls for a review every second.
