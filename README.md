@@ -101,7 +101,7 @@ A fork looks at no more than 64 ancestors. It may also look at its process's chi
 - An init that's still starting daemons when the table fills can be taken for a leak of orphans, and ended with them.
 - If a runaway fills the table without holding half, the shell that started it may be blamed instead, and ended with it. Blame is settled when a branch is slowed, so the shell isn't let off if the runaway comes to hold half afterwards.
 - A loop that starts a bomb every few seconds may never be slowed itself. Then only its bombs are ended, one after another. On a small table that can keep everyone else short of room for as long as the loop runs.
-- A runaway that's spared, or whose blame falls on a shell with a spared process in it, is slowed but never ended. It can keep the table full until the owner kills it. That includes a bomb that runs the same program as that shell, since the eldest copier is blamed.
+- A runaway that's spared, or whose blame falls on a shell with a spared process in it, is slowed but never ended. It can keep the table full until the owner kills it.
 - A copy is a descendant that runs the same program. That wouldn't tell a real recursive make from a bomb.
 
 ## What's proved
