@@ -1,7 +1,7 @@
 # Notes
 
 ## Open questions
-- If the governor has condemned a branch and a kill then finishes it off, is it one of the three for the branch around it? I took it that it is, since the condemnation would have counted without the kill. A branch that was only slowed isn't.
+- Should a waiting job take a reserved slot that's given up? The ticket says "the very next slot that any process gives up", but a job is an ordinary process, so I kept rule 1. It goes on waiting for an ordinary slot.
 
 README.md gives the limits that the settled ones leave.
 
@@ -13,15 +13,20 @@ README.md gives the limits that the settled ones leave.
 5. My build isn't ended just for being busy, and a runaway is slowed before it's ended.
 6. The governor works when memory has run out: it allocates nothing after it starts, and never runs out of records.
 7. A full table never gets a branch slowed when a smaller branch inside it holds half of the ordinary slots.
-8. While an ordinary slot is free, no branch is condemned unless it was slowed for copying itself, or three branches in it are slowed or were ended. A kill is never one of the three.
+8. While an ordinary slot is free, no branch is condemned unless it was slowed for copying itself, or three branches in it are slowed or were ended. A kill is never one of the three, but a condemned branch that a kill finishes off is.
 9. A branch is never slowed for a full table unless it grew by a quarter of the ordinary slots itself, in the last hours.
 10. My login, and nothing else, can kill or spare, however full the table is.
 11. A kill leaves nothing of the branches that it names, not even an orphan, and ends nothing else.
 12. The governor never ends a spared process.
+13. Every queued job starts once, in its turn, or the timeline says that it never did.
+14. No job is left waiting while there's room for it, which is a free ordinary slot.
 
 ## Other rules
 - A fork takes 1 ms, and so does a new process's start. An exit frees its slot at once, so there are no zombies.
 - A fork that finds the table full is tried again every 100 ms. A `start` or a `login` is tried once.
+- A `start`, `login` or `queue` comes before anything else that happens at the instant when it's due. So a job that's due just as a slot is given up waits for 0.000s.
+- A waiting job is ahead of a login too, which then takes a reserved slot.
+- When the governor ends a branch, a waiting job starts after each process that it ends, and so before the `ended` line.
 - A process whose fork is denied goes on to its next step, so some of a condemned branch may finish before they're ended.
 - A login takes an ordinary slot if there is one.
 - A login's descendants are governed like any others.
