@@ -178,11 +178,12 @@ fn Machine.is_alive(self, handle: Handle) -> Bool { @tasks[handle.slot]?.pid == 
 fn Machine.task(self, slot: Slot) -> edit Task { @tasks[slot] else panic("the slot is in use") }
 
 fn Machine.launch(edit self, launch: Launch) {
-  slot = @governor.launch(launch.program, launch.is_login, @now)
-  if launch.is_login {
-    @history.timeline.push((@now, :login(launch.program, slot)))
-  } else if slot is none {
-    @history.timeline.push((@now, :start_refused(launch.program)))
+  slot = @governor.launch(launch.program, is_login: launch.kind is :login, @now)
+  match launch.kind {
+    :login => @history.timeline.push((@now, :login(launch.program, slot)))
+    :start => if slot is none {
+      @history.timeline.push((@now, :start_refused(launch.program)))
+    }
   }
 
   if slot is some(given) { @add_task(given, launch.program, parent: none) }

@@ -48,9 +48,8 @@ fn describe(script: Script, entry: Entry) -> Text {
     :command(command, asker, outcome) =>
       "{spell(script, command)} by {name_of(script, asker)}{describe_outcome(script, outcome)}"
     :missed(launch) => {
-      kind = if launch.is_login { "login" } else { "start" }
       name = script.programs[launch.program].name
-      "{kind} of {name} never happened: it was due at {seconds(launch.at)}"
+      "{launch.kind} of {name} never happened: it was due at {seconds(launch.at)}"
     }
     :notice(notice, line) => describe_notice(script, notice, line)
   }

@@ -18,7 +18,8 @@ pub type Step =
   | jump(Size)
 
 pub data Code { name: Text, steps: List<Step> = [] }
-pub data Launch { at: Duration, program: Program, is_login: Bool }
+pub type LaunchKind = start | login
+pub data Launch { at: Duration, program: Program, kind: LaunchKind }
 
 pub data Script {
   slots: Size = 1024,
@@ -93,11 +94,10 @@ fn Parser.read_line(edit self, line: Int, words: [Str]) {
     }
     ["reserve", count] => @script.reserved = read_number(count)
     ["stop", at] => @script.stop = read_time(at)
-    ["at", at, "start" | "login", name] => @script.launches.push(Launch {
-      at: read_time(at),
-      program: @find_program(name),
-      is_login: words[2] == "login",
-    })
+    ["at", at, verb, name] => {
+      kind = LaunchKind.from_name(verb) else fail Problem.bad_line
+      @script.launches.push(Launch { at: read_time(at), program: @find_program(name), kind })
+    }
     ["program", name] => {
       if not name.bytes.all(c => c.is_letter() or c.is_digit() or c is '.' | '-' | '_') {
         fail Problem.bad_name

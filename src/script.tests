@@ -29,8 +29,8 @@ test "a script's settings, launches and steps" {
     stop: 1m,
     programs: [Code { name: "make", steps: make }, Code { name: "cc", steps: [:work(50ms, 1.5s)] }],
     launches: [
-      Launch { at: 0s, program: 0, is_login: false },
-      Launch { at: 5s, program: 1, is_login: true },
+      Launch { at: 0s, program: 0, kind: :start },
+      Launch { at: 5s, program: 1, kind: :login },
     ],
     loop_levels: 2,
   }
@@ -73,6 +73,7 @@ test mistake_in {
   "program a; spare b; end"              => (2, :unknown_program)
   "program a; spare a[1.5]; end"         => (2, :bad_pid)
   "program a; repeat; spare a; end; end" => (4, :timeless_loop)
+  "at soon run a"                        => (1, :bad_line)
   "at 1s start a"                        => (1, :unknown_program)
   "program a; end; program a; end"       => (3, :name_in_use)
   "stop 1s; stop 2s"                     => (2, :set_twice)
