@@ -53,6 +53,9 @@ pub type Outcome = refused | listed(Listing) | ended(Int) | spared(Int)
 pub type Entry =
   | login(Program, slot: Slot?)
   | start_refused(Program)
+  | waiting(Launch)
+  | started_after_waiting(Launch, pid: Int)
+  | never_got_slot(Launch)
   | command(Command, asker: Founder, Outcome)
   | missed(Launch)                        // It was due at or after the stop.
   | notice(Notice, line: List<Ancestor>)  // A case that has just opened has its line, eldest first.
@@ -104,6 +107,7 @@ type Machine {
   tasks: List<Task?>,
   loop_counters: List<Int>,  // Each slot has one for each level of loop.
   history: History,
+  waiting: Deque<Launch> = Deque(),  // The queued jobs that found no room, in their turn.
   events: Heap<Event> = Heap(),
   scheduled: Int = 0,
   is_review_due: Bool = false,
@@ -162,6 +166,7 @@ fn Machine.run_events(edit self) {
     if @tasks[slot] is not none { @close_request(u32(slot)) }
   }
 
+  for job in @waiting { @history.timeline.push((@script.stop, :never_got_slot(job))) }
   for launch in @script.launches {
     if launch.at >= @script.stop { @history.timeline.push((@script.stop, :missed(launch))) }
   }
@@ -184,9 +189,24 @@ fn Machine.launch(edit self, launch: Launch) {
     :start => if slot is none {
       @history.timeline.push((@now, :start_refused(launch.program)))
     }
+    :queue => if slot is none {
+      @waiting.push_back(launch)
+      @history.timeline.push((@now, :waiting(launch)))
+    }
   }
 
   if slot is some(given) { @add_task(given, launch.program, parent: none) }
+}
+
+// Call this as soon as a slot has been given up, before anything else can take it. A job is an
+// ordinary process, so a reserved slot is no use to it.
+fn Machine.start_waiting_jobs(edit self) {
+  while @waiting.first() is some(job) {
+    slot = @governor.launch(job.program, is_login: false, @now) else return
+    @waiting.pop_front()
+    @add_task(slot, job.program, parent: none)
+    @history.timeline.push((@now, :started_after_waiting(job, @task(slot).pid)))
+  }
 }
 
 fn Machine.add_task(edit self, slot: Slot, program: Program, parent: Handle?) {
@@ -265,6 +285,9 @@ fn Machine.obey(edit self, slot: Slot, command: Command) {
 
   Task { pid, program, .. } = @task(slot)
   @history.timeline.push((@now, :command(command, Founder { pid, program }, outcome)))
+
+  // A kill's line comes before those of the jobs that it made room for.
+  @start_waiting_jobs()
 }
 
 fn Machine.top(self, asker: Slot) -> Outcome {
@@ -308,6 +331,7 @@ fn Machine.reap(edit self) {
   for _ in 0..@script.slots.ceil_div(reaping_rounds) {
     slot = @governor.reap(@now) else break
     @end_task(slot)
+    @start_waiting_jobs()
   }
 
   @heed_governor()
@@ -360,6 +384,7 @@ fn Machine.finish(edit self, slot: Slot) {
   edit tally = @history.tally_of(task)
   tally.finished += 1
   tally.run_time.add(@now - task.born)
+  @start_waiting_jobs()
 }
 
 fn Machine.end_task(edit self, slot: Slot) {

@@ -25,7 +25,7 @@ fn timeline(script: Script, history: History) -> Text {
   if history.timeline.is_empty() { return "" }
   var out = "Timeline\n"
   for (at, entry) in history.timeline {
-    for index, line in describe(script, entry).lines() {
+    for index, line in describe(script, at, entry).lines() {
       out.add("{(if index == 0 { seconds(at) } else { "" }).pad_start(10)}  {line}\n")
     }
   }
@@ -33,7 +33,7 @@ fn timeline(script: Script, history: History) -> Text {
   out
 }
 
-fn describe(script: Script, entry: Entry) -> Text {
+fn describe(script: Script, at: Duration, entry: Entry) -> Text {
   match entry {
     :login(program, slot) => {
       outcome = match slot {
@@ -45,6 +45,15 @@ fn describe(script: Script, entry: Entry) -> Text {
       "login of {script.programs[program].name} {outcome}"
     }
     :start_refused(program) => "{script.programs[program].name} couldn't start: no room"
+    :waiting(job) => "{script.programs[job.program].name} is waiting for a slot"
+    :started_after_waiting(job, pid) => {
+      name = name_of(script, Founder { pid, program: job.program })
+      "{name} started after waiting {seconds(at - job.at)}"
+    }
+    :never_got_slot(job) => {
+      name = script.programs[job.program].name
+      "{name} never got a slot: it had waited since {seconds(job.at)}"
+    }
     :command(command, asker, outcome) =>
       "{spell(script, command)} by {name_of(script, asker)}{describe_outcome(script, outcome)}"
     :missed(launch) => {

@@ -18,7 +18,7 @@ pub type Step =
   | jump(Size)
 
 pub data Code { name: Text, steps: List<Step> = [] }
-pub type LaunchKind = start | login
+pub type LaunchKind = start | login | queue
 pub data Launch { at: Duration, program: Program, kind: LaunchKind }
 
 pub data Script {
@@ -31,7 +31,7 @@ pub data Script {
 }
 
 pub table Problem | message: LogLine {
-  bad_line        | "expected slots N, reserve N, stop TIME, program NAME or at TIME start|login NAME"
+  bad_line        | "expected slots N, reserve N, stop TIME, program NAME or at TIME start|login|queue NAME"
   bad_step        | "expected fork NAME, work TIME, wait [N], top, kill NAME, spare NAME, repeat [N] or end"
   bad_name        | "a name is made of letters, digits, dots, dashes and underscores"
   bad_pid         | "expected a name, or a name and a pid such as deploy[2]"

@@ -74,6 +74,7 @@ test mistake_in {
   "program a; spare a[1.5]; end"         => (2, :bad_pid)
   "program a; repeat; spare a; end; end" => (4, :timeless_loop)
   "at soon run a"                        => (1, :bad_line)
+  "at 1s queue a"                        => (1, :unknown_program)
   "at 1s start a"                        => (1, :unknown_program)
   "program a; end; program a; end"       => (3, :name_in_use)
   "stop 1s; stop 2s"                     => (2, :set_twice)
