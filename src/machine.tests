@@ -174,3 +174,70 @@ test "whatever a shell's other children do, a spared editor saves it, and kills 
   expect (history.innocent[4..] + history.guilty).all(tally => tally.running() == 0)
   expect history.innocent.all(tally => tally.ended == 0)
 }
+
+test "a start and a login that are due just as a slot is given up leave it to the waiting job" {
+  history = simulate_text("""
+    slots 2; reserve 1
+    at 0s start job; at 500ms queue job; at 1001ms start job; at 1001ms login job
+    program job; work 1s; end
+    """)
+
+  job = Launch { at: 500ms, program: 0, kind: :queue }
+  expect history.timeline == [
+    (500ms, :waiting(job)),
+    (1001ms, :start_refused(0)),
+    (1001ms, :login(0, 0)),
+    (1001ms, :started_after_waiting(job, 3)),
+  ]
+}
+
+test "when the governor ends several processes at once, as many jobs start, and none is ended" {
+  history = simulate_text("""
+    slots 512; stop 2m; at 0s start leak; {"at 1s queue job; ".repeat(1200)}
+    program leak; repeat; fork child; end; end
+    program child; work 1h; end
+    program job; work 1h; end
+    """)
+
+  starts = history.timeline.filter(((_, entry)) => entry is :started_after_waiting(_, _))
+  expect starts.size == history.guilty.sum(tally => tally.ended) and starts.size > 4
+  expect starts.count(((at, _)) => at == starts[0].0) == 4
+  expect history.innocent[2] == Tally { started: 504 }
+}
+
+type Second = Int where 0 <= it <= 30
+
+test "whatever the programs do, jobs start once each in their turn, and only wait at a full table" (
+  lines: List<(Name, Line, Name)>,
+  jobs: List<(Second, Name)>,
+) {
+  queues = jobs.map(((due, name)) => "at {due}s queue {name}; at {due}s queue job").join("; ")
+  history = simulate_text("""
+    slots 20; reserve 3; stop 31s; at 0s login owner; at 0s start hog; at 0s start a; {queues}
+    program job; work 3s; end
+    program hog; repeat 12; fork idle; end; work 1h; end
+    program idle; work 1h; end
+    program owner; repeat; work 5s; kill b; top; repeat 20; work 70ms; top; end; fork c; end; end
+    {generated_programs(lines)}
+    """)
+
+  var waiting = List<Launch>(), last_due = 0s, unstarted = 0
+  for (at, entry) in history.timeline {
+    match entry {
+      :waiting(job) => {
+        expect job.at == at and at >= last_due
+        last_due = at
+        waiting.push(job)
+      }
+      :started_after_waiting(job, _) => expect waiting.remove(0) == job
+      :never_got_slot(job) => {
+        expect at == 31s and waiting.remove(0) == job
+        unstarted += Int(job.program == 0)
+      }
+      :command(_, _, :listed(listing)) => expect waiting.is_empty() or listing.room == 0
+      else => {}
+    }
+  }
+
+  expect waiting.is_empty() and history.innocent[0].started + unstarted == jobs.size
+}

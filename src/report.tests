@@ -74,9 +74,9 @@ test "the reason for a release or a condemnation is what the review found" {
 }
 
 type Second = Int where 0 <= it <= 6
-type How = start | login
+type How = start | login | queue
 
-test "every start and login ran, was refused, or is listed last as never having happened" (
+test "every start, login and queue ran, got no slot, or is listed last as never having happened" (
   launches: List<(Second, How)>,
   stop: Second,
 ) {
@@ -100,8 +100,57 @@ test "every start and login ran, was refused, or is listed last as never having 
 
   expect lines.last_items(missed.size) == missed
   for i, tally in history.innocent {
-    fates = ["couldn't start", "was refused", "never happened"]
+    fates = ["couldn't start", "was refused", "never got a slot", "never happened"]
     expect tally.started + lines.count(line => fates.any(fate => line.contains(" job{i} {fate}")))
       == 1
   }
+}
+
+type Seconds = Int where 1 <= it <= 4
+type Room = Int where 1 <= it <= 3
+
+// The timeline of jobs that are all queued, worked out a second at a time from the ticket's words.
+// Each is a time that it's due and a time that it holds its slot.
+fn plain_timeline(jobs: [(Second, Seconds)], ordinary: Int, stop: Int) -> List<Text> {
+  var lines = List<Text>(), exits = List<Int>(), waiting = List<Int>()
+  for now in 0..stop {
+    for i, (due, span) in jobs {
+      if due != now { continue }
+      if exits.count(exit => exit >= now) < ordinary {
+        exits.push(now + span)
+      } else {
+        waiting.push(i)
+        lines.push("{now}.000s  job{i} is waiting for a slot")
+      }
+    }
+
+    for _ in 0..min(exits.count(exit => exit == now), waiting.size) {
+      i = waiting.remove(0)
+      (due, span) = jobs[i]
+      exits.push(now + span)
+      lines.push("{now}.000s  job{i}[{exits.size}] started after waiting {now - due}.000s")
+    }
+  }
+
+  for i in waiting {
+    lines.push("{stop}.000s  job{i} never got a slot: it had waited since {jobs[i].0}.000s")
+  }
+
+  lines
+}
+
+test "queued jobs wait, start and are given up on just as in a plain model" (
+  jobs: List<(Second, Seconds)>,
+  ordinary: Room,
+) {
+  stop = each(7, 12)
+  var source = "slots {ordinary + 1}\nreserve 1\nstop {stop}s\n"
+  for i, (due, span) in jobs {
+    // With the millisecond that it takes to start, each exits just as others are due.
+    source.add("at {due}s queue job{i}\nprogram job{i}\nwork {span * 1000 - 1}ms\nend\n")
+  }
+
+  parsed = script.parse(source)
+  lines = timeline(parsed, machine.run(parsed, seed: 1)).lines().map(line => "{line.trim()}")
+  expect lines.filter(line => line != "Timeline") == plain_timeline(jobs, ordinary, stop)
 }
