@@ -150,7 +150,13 @@ fn run_once(script: Script, seed: u64, take guilty_founders: Set<Int>) -> Histor
 }
 
 fn Machine.run_events(edit self) {
+  proved require @waiting.is_empty()
+  claim @wastes_no_room()
+
   while @events.pop(is_earlier) is some(event) {
+    // No job is left waiting while there's room for it.
+    invariant @wastes_no_room()
+
     if event.action is :resume(handle) and not @is_alive(handle) { continue }
     @now = min(event.at, @script.stop)
     if @now == @script.stop { break }
@@ -183,6 +189,9 @@ fn Machine.is_alive(self, handle: Handle) -> Bool { @tasks[handle.slot]?.pid == 
 fn Machine.task(self, slot: Slot) -> edit Task { @tasks[slot] else panic("the slot is in use") }
 
 fn Machine.launch(edit self, launch: Launch) {
+  proved require @wastes_no_room()
+  claim @wastes_no_room()
+
   slot = @governor.launch(launch.program, is_login: launch.kind is :login, @now)
   match launch.kind {
     :login => @history.timeline.push((@now, :login(launch.program, slot)))
@@ -201,6 +210,8 @@ fn Machine.launch(edit self, launch: Launch) {
 // Call this as soon as a slot has been given up, before anything else can take it. A job is an
 // ordinary process, so a reserved slot is no use to it.
 fn Machine.start_waiting_jobs(edit self) {
+  claim @wastes_no_room()
+
   while @waiting.first() is some(job) {
     slot = @governor.launch(job.program, is_login: false, @now) else return
     @waiting.pop_front()
@@ -222,6 +233,9 @@ fn Machine.add_task(edit self, slot: Slot, program: Program, parent: Handle?) {
 
 // Runs a process until it has to wait, or exits.
 fn Machine.resume(edit self, handle: Handle) {
+  proved require @wastes_no_room()
+  claim @wastes_no_room()
+
   counters = handle.slot * @script.loop_levels
   loop {
     edit task = @task(handle.slot)
@@ -250,6 +264,9 @@ fn Machine.resume(edit self, handle: Handle) {
 
 // A process stays at its fork until the fork has happened or been denied.
 fn Machine.fork(edit self, parent: Handle, program: Program) {
+  proved require @wastes_no_room()
+  claim @wastes_no_room()
+
   answer = @governor.fork(parent.slot, program, @now)
   @heed_governor()
 
@@ -277,6 +294,9 @@ fn Machine.leave_fork(edit self, parent: Handle) {
 }
 
 fn Machine.obey(edit self, slot: Slot, command: Command) {
+  proved require @wastes_no_room()
+  claim @wastes_no_room()
+
   outcome = match command {
     :top => @top(slot)
     :kill(name) => @kill(slot, name)
@@ -327,6 +347,9 @@ fn Machine.spare(edit self, asker: Slot, name: BranchName) -> Outcome {
 }
 
 fn Machine.reap(edit self) {
+  proved require @wastes_no_room()
+  claim @wastes_no_room()
+
   @is_reaping_due = false
   for _ in 0..@script.slots.ceil_div(reaping_rounds) {
     slot = @governor.reap(@now) else break
@@ -338,6 +361,9 @@ fn Machine.reap(edit self) {
 }
 
 fn Machine.review(edit self) {
+  proved require @wastes_no_room()
+  claim @wastes_no_room()
+
   @is_review_due = false
   @governor.review(@now)
   @heed_governor()
@@ -379,6 +405,8 @@ fn Machine.close_request(edit self, slot: Slot) {
 }
 
 fn Machine.finish(edit self, slot: Slot) {
+  claim @wastes_no_room()
+
   @governor.exit(slot, @now)
   task = @remove_task(slot)
   edit tally = @history.tally_of(task)
@@ -407,4 +435,10 @@ fn Machine.remove_task(edit self, slot: Slot) -> Task {
   }
 
   task
+}
+
+// No job is waiting while an ordinary slot is free. Whatever could take a slot requires this, so it
+// never gets one ahead of a job.
+spec fn Machine.wastes_no_room(self) -> Bool {
+  @waiting.size == 0 or @governor.processes.room() == 0
 }
