@@ -115,12 +115,18 @@ type Machine {
   live: Int = 0,
   now: Duration = 0s,
 }
+  // Jobs leave the queue in the order that they joined it, and the timeline has each one's going.
+  claim jobs_that_waited(@history.timeline)
+    == jobs_done_waiting(@history.timeline) + @waiting.stand_in()
 
 // Runs until there's nothing left to happen, or until the script's stop.
 //
 // Whether a process was innocent may not be known until long after it has gone. So if anything is
 // condemned or killed, the run is repeated exactly, and tallied with hindsight.
 pub fn run(script: Script, seed: u64) -> History {
+  // Every job that had to wait starts once, in its turn, or the timeline says that it never did.
+  claim jobs_that_waited(result.timeline) == jobs_done_waiting(result.timeline)
+
   history = run_once(script, seed, Set())
   var guilty_founders = copy history.killed_founders
   for (_, entry) in history.timeline {
@@ -133,6 +139,8 @@ pub fn run(script: Script, seed: u64) -> History {
 }
 
 fn run_once(script: Script, seed: u64, take guilty_founders: Set<Int>) -> History {
+  claim jobs_that_waited(result.timeline) == jobs_done_waiting(result.timeline)
+
   tallies = List.filled(script.programs.size, Tally {})
   var machine = Machine {
     script,
@@ -151,7 +159,7 @@ fn run_once(script: Script, seed: u64, take guilty_founders: Set<Int>) -> Histor
 
 fn Machine.run_events(edit self) {
   proved require @waiting.is_empty()
-  claim @wastes_no_room()
+  claim @waiting.is_empty()
 
   while @events.pop(is_earlier) is some(event) {
     // No job is left waiting while there's room for it.
@@ -172,7 +180,10 @@ fn Machine.run_events(edit self) {
     if @tasks[slot] is not none { @close_request(u32(slot)) }
   }
 
-  for job in @waiting { @history.timeline.push((@script.stop, :never_got_slot(job))) }
+  while @waiting.pop_front() is some(job) {
+    @history.timeline.push((@script.stop, :never_got_slot(job)))
+  }
+
   for launch in @script.launches {
     if launch.at >= @script.stop { @history.timeline.push((@script.stop, :missed(launch))) }
   }
@@ -190,7 +201,14 @@ fn Machine.task(self, slot: Slot) -> edit Task { @tasks[slot] else panic("the sl
 
 fn Machine.launch(edit self, launch: Launch) {
   proved require @wastes_no_room()
+  spec has_room = (old @governor.processes).room() > 0
   claim @wastes_no_room()
+
+  // A queued job starts at once if there's room, and otherwise goes last. Nothing else ever waits.
+  claim if launch.kind is :queue { @live == old @live + Int(has_room) }
+  claim @waiting.stand_in()
+    == (old @waiting).stand_in()
+      + if launch.kind is :queue and not has_room { [launch] } else { [] }
 
   slot = @governor.launch(launch.program, is_login: launch.kind is :login, @now)
   match launch.kind {
@@ -212,11 +230,14 @@ fn Machine.launch(edit self, launch: Launch) {
 fn Machine.start_waiting_jobs(edit self) {
   claim @wastes_no_room()
 
+  // Each job that leaves the queue becomes one process.
+  claim @live + @waiting.size == old @live + (old @waiting).size
+
   while @waiting.first() is some(job) {
     slot = @governor.launch(job.program, is_login: false, @now) else return
     @waiting.pop_front()
+    @history.timeline.push((@now, :started_after_waiting(job, @governor.processes.at(slot).pid)))
     @add_task(slot, job.program, parent: none)
-    @history.timeline.push((@now, :started_after_waiting(job, @task(slot).pid)))
   }
 }
 
@@ -441,4 +462,15 @@ fn Machine.remove_task(edit self, slot: Slot) -> Task {
 // never gets one ahead of a job.
 spec fn Machine.wastes_no_room(self) -> Bool {
   @waiting.size == 0 or @governor.processes.room() == 0
+}
+
+spec fn jobs_that_waited(timeline: [(Duration, Entry)]) -> [Launch] {
+  timeline.filter_map(((_, entry)) => if entry is :waiting(job) { job } else { none })
+}
+
+spec fn jobs_done_waiting(timeline: [(Duration, Entry)]) -> [Launch] {
+  timeline.filter_map(((_, entry)) => match entry {
+    :started_after_waiting(job, _) | :never_got_slot(job) => job
+    else => none
+  })
 }
