@@ -59,6 +59,7 @@ const bomb_demo: [u8] = embed "../demo/bomb.forks"
 const leak_demo: [u8] = embed "../demo/leak.forks"
 const full_demo: [u8] = embed "../demo/full.forks"
 const rescue_demo: [u8] = embed "../demo/rescue.forks"
+const queue_demo: [u8] = embed "../demo/queue.forks"
 
 fn report_on(demo: [u8], options: Str = "") -> Text {
   run_command("{options} -", input: demo.utf8_lossy()).stdout
@@ -103,6 +104,9 @@ test "the other demos do what their comments say" with scenarios {
     leak = report_on(leak_demo)
     expect leak.contains("ended watchdog[1]") and leak.contains("released make[2]")
     expect not leak.contains("condemned make")
+
+    queue = report_on(queue_demo)
+    expect queue.contains("backup couldn't start") and queue.contains("backup[32] started after")
 
     full = report_on(full_demo)
     expect full.contains("backup couldn't start") and full.contains("rescue got a reserved slot")
