@@ -2,6 +2,7 @@
 
 ## Open questions
 - Should a waiting job take a reserved slot that's given up? The ticket says "the very next slot that any process gives up", but a job is an ordinary process, so I kept rule 1. It goes on waiting for an ordinary slot.
+- Should a table that's kept full by queued jobs count against a slowed build? I took it that it does, since a job is "like any process from a `start`". But jobs go ahead of forks, so a long queue can get a build ended that would have fitted by itself, which strains rule 5. On 32 slots, 160 jobs of 1 s did that to a build of 20 at a time, which survived when they were `start`s.
 
 README.md gives the limits that the settled ones leave.
 

@@ -15,7 +15,7 @@ The report has a timeline, and then a table each for innocent work and for the c
                evidence: 237 recent births (236 of them copies), 91 recent deaths; 219 alive, room for 762 more
     13.038s  ended oops[212]: 215 processes ended, 498 forks delayed and 8 denied
 
-"Innocent" there only means outside every condemned or killed branch, so a build that was ended by mistake is listed with the condemned. In the tables, `forks` counts those that a program asked for, `delayed` those that the governor held back, and `no room` those that found the table full. `waited` is the time lost to both. demo/ also has a leak of orphans beside a wide build, a login to a full table, and a rescue with `top`, `kill` and `spare`.
+"Innocent" there only means outside every condemned or killed branch, so a build that was ended by mistake is listed with the condemned. In the tables, `forks` counts those that a program asked for, `delayed` those that the governor held back, and `no room` those that found the table full. `waited` is the time lost to both. demo/ also has a leak of orphans beside a wide build, a login to a full table, a backup that waits for a slot, and a rescue with `top`, `kill` and `spare`.
 
 Give `-` to read the script from standard input, and `--seed N` to draw other times from its ranges. The exit code is 1 for a mistake in the script, 2 for a wrong option or an unreadable file, and 3 if the report couldn't be written.
 
@@ -27,6 +27,7 @@ Give `-` to read the script from standard input, and `--seed N` to draw other ti
 
     at 0s start make    # start an ordinary process
     at 2s login cc      # start the owner's login
+    at 3s queue cc      # start an ordinary process, as soon as there's room
 
     program make
       repeat 100        # with no number, it repeats forever
@@ -40,7 +41,19 @@ Give `-` to read the script from standard input, and `--seed N` to draw other ti
       work 100ms..2s    # one time, or a range to draw from
     end
 
-A `start` or a `login` that's due at or after the `stop` never happens. Each gets a line at the end of the timeline, such as `start of make never happened: it was due at 600.000s`, by when it was due and then in the script's order. The exit code is still 0.
+A `start`, `login` or `queue` that's due at or after the `stop` never happens. Each gets a line at the end of the timeline, such as `start of make never happened: it was due at 600.000s`, by when it was due and then in the script's order. The exit code is still 0.
+
+## Jobs that wait
+
+A `start` is tried once. A `queue` is the same if there's room, and otherwise its job waits. From demo/queue.forks:
+
+    23.000s  backup couldn't start: no room
+    23.000s  backup is waiting for a slot
+    23.709s  backup[32] started after waiting 0.709s
+
+A waiting job takes the very next ordinary slot that's given up, whether its process exits, is killed or is ended by the governor. It does so in that same instant, ahead of any fork or `start`. It never takes a reserved slot. Jobs go by when they were due, and then in the script's order. A `kill` finishes and prints its line first, and then jobs start, before the login's next step.
+
+Until it starts, a job has no pid, and isn't seen by `top`, `kill`, `spare` or the tables. From then on it's like any process from a `start`, and its wait isn't part of `mean run` or `waited`. Each that's still waiting at the stop gets a line such as `mail never got a slot: it had waited since 4.000s`, in its turn and before any `never happened` lines.
 
 ## What a login can do
 
@@ -65,7 +78,7 @@ These steps take no time and no slot, and are never delayed. Only a login's own 
 
 **A name** may be that of a founder who has exited, unless a `branch:` line would skip it. A process that's too deep to found a branch can't be named. An unknown program or a malformed pid is a mistake in the script, and a name that matches nothing counts 0.
 
-**`kill`** ends every process in the named branches at once, even if it's slowed, condemned or spared. The login's own branch is never named, but branches inside it and other logins may be. The tables count killed branches as condemned, with all their past members. A slowed or condemned branch that's emptied gets its usual closing line when the governor next notices, and an `ended` line counts only those that the governor ended. A kill isn't one of the three that can condemn a branch around it.
+**`kill`** ends every process in the named branches at once, even if it's slowed, condemned or spared. The login's own branch is never named, but branches inside it and other logins may be. The tables count killed branches as condemned, with all their past members. A slowed or condemned branch that's emptied gets its usual closing line when the governor next notices, and an `ended` line counts only those that the governor ended. A kill isn't one of the three that can condemn a branch around it, but a condemned branch that a kill finishes off is.
 
 **`spare`** marks every process in the named branches for life, and their later children too. The login may name its own. It's too late for a condemned process, which is neither marked nor counted. A branch that holds a spared process is slowed, given strikes and released like any other, but never condemned. It gets a `kept` line the first time in each slowing that it's fit to be, and once its spared processes have gone, it can be condemned at its next strike.
 
@@ -87,7 +100,7 @@ When no ordinary slot is free, a login takes a reserved one. So may its descenda
 
 A fork from outside the branch that's to blame for a full table just finds no room, and is tried again for as long as the table stays full. So does every fork if nobody is to blame, as when the smallest branch that holds half stopped growing hours ago.
 
-A fork looks at no more than 64 ancestors. It may also look at its process's children, but the more there are, the less often it does. A command looks at every process and its ancestors. A run that fills the table takes about 300 bytes a slot, or 500 if a kill names millions of branches. A build of four million forks is simulated in under two seconds, a bomb on the largest table in about half a minute, and a leak that fills that table in about two minutes.
+A fork looks at no more than 64 ancestors. It may also look at its process's children, but the more there are, the less often it does. A command looks at every process and its ancestors. A run that fills the table takes about 300 bytes a slot, or 500 if a kill names millions of branches. A build of four million forks is simulated in under two seconds, a bomb on the largest table in about half a minute, and a leak that fills that table in about two minutes. Queuing a job for each of its slots takes about half a minute and 5 GB.
 
 ## What it can't tell apart
 
@@ -98,6 +111,7 @@ A fork looks at no more than 64 ancestors. It may also look at its process's chi
 - Reserved slots don't count toward the 16th or the half. So a login's family isn't ended to make room while it holds under a 16th of the ordinary slots, however much of the reserve it has.
 - A bomb that's too slow to be seen copying itself loses only a part each time that it fills the table, and the rest grows back. On 64 slots, one that doubles every 5 to 10 minutes goes on like that all day.
 - When a runaway fills the table, a slowed build that holds a 16th of it may be ended first, even before a far larger slow leak. To the governor that looks just like a small leak beside an init with hundreds of daemons.
+- A long queue keeps the table full until it's empty, and the governor can't tell that from any other full table. So a slowed build that holds a 16th of it may be ended then, even one that would have fitted by itself. A `spare` prevents that.
 - An init that's still starting daemons when the table fills can be taken for a leak of orphans, and ended with them.
 - If a runaway fills the table without holding half, the shell that started it may be blamed instead, and ended with it. Blame is settled when a branch is slowed, so the shell isn't let off if the runaway comes to hold half afterwards.
 - A loop that starts a bomb every few seconds may never be slowed itself. Then only its bombs are ended, one after another. On a small table that can keep everyone else short of room for as long as the loop runs.
@@ -123,8 +137,10 @@ The proofs keep every process's whole line of ancestors, which the running gover
 - A branch that was slowed for copying itself and has nine strikes is always condemned, if it has a fork noted in the last second and is larger than its peak, unless it holds a spared process.
 - A branch is only slowed for a full table if no ordinary slot is free, it holds half of them, and no branch inside it that has a record does. Its own count of growth in the last hours is also at least a quarter of them, rounded down, and at least 8. That the count is right is only tested.
 - The governor allocates no memory after it's created, even to kill or spare, and never runs out of records for the family tree or of room for its notices.
+- No job is waiting while an ordinary slot is free, at any time that the machine turns to its next event, or a fork, a start, a login or a command is tried.
+- When its `queue` is carried out, a job starts if an ordinary slot is free, and otherwise goes last in the queue. The jobs that the timeline records as waiting are exactly those that it records as started or as never getting a slot, once each and in the same order.
 
-The proofs stop at the governor's methods, and cover the calls that return. It's checked at run time that no count overflows, that the clock doesn't go back, and that a slot which forks or exits is in use. The claims are in src/governor.stet, src/lineage.stet, src/policy.stet and src/process_table.stet, and src/proofs/ has their terms and lemmas.
+Apart from those last two, the proofs stop at the governor's methods. They cover the calls that return. It's checked at run time that no count overflows, that the clock doesn't go back, and that a slot which forks or exits is in use. The claims are in src/governor.stet, src/lineage.stet, src/machine.stet, src/policy.stet and src/process_table.stet, and src/proofs/ has their terms and lemmas.
 
 ## What's only tested
 
@@ -136,5 +152,6 @@ The proofs stop at the governor's methods, and cover the calls that return. It's
   - If innocent work needs under half of the table, none of eight kinds of runaway takes the shell or the editor with it, nor a build that needs under a 16th.
   - However crowded the machine is, innocent work is only ended when the table is full.
 - What `top` lists and who may use it, when a `kept` line is printed, and how the tables count a kill.
-- That the timeline's reasons are what the review found, and that it accounts for every `start` and `login` that didn't run.
-- The script reader, the rest of the report, and the simulated machine, which tells the governor of each fork and exit and calls for a review every second.
+- That the timeline's reasons are what the review found, and that it accounts for every `start`, `login` and `queue` that didn't run.
+- That each `queue` is carried out when it's due and in the script's order, that a job is only given up on at the stop, and the words, times and pids in its lines. Generated queues are compared with a plain model.
+- The script reader, the rest of the report, and the rest of the simulated machine, which tells the governor of each fork and exit and calls for a review every second.
