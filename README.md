@@ -120,32 +120,50 @@ A fork looks at no more than 64 ancestors. It may also look at its process's chi
 
 ## What's proved
 
-The proofs keep every process's whole line of ancestors, which the running governor doesn't. So a branch below means its founder and all of that one's descendants, whoever has exited.
+These rules are proved against every process's true ancestry, whoever has exited. But the governor can only judge or name a branch while it keeps a record of the founder. It's proved to keep one while the branch is slowed or being ended. Which other founders have one is only tested, and some don't: those that are too deep, and those that a `branch:` line would skip.
 
-- Only the owner's login and its descendants ever hold a reserved slot. There are as many as were asked for, and a login is refused only if all are taken and an earlier login's own process is in one.
-- A fork never takes the last free reserved slot. One by a login or its descendants only finds no room if at most one is free, or a branch around it is slowed.
+**Slots**
+- Only the owner's login and its descendants ever hold a reserved slot, and there are as many as were asked for.
+- A login is refused only if every slot is taken, and an earlier login's own process is in a reserved one.
+- A fork never takes the last free reserved slot. While others are free, a fork by a login's family only finds no room if it's in a slowed branch.
 - A new process never takes another's slot, and a fork only finds no room if no ordinary slot is free.
-- A process can't escape its branch by outliving its parent. The governor finds it under a founder's record exactly if it descends from that founder.
-- A branch that has been condemned never gains a member. Its forks are denied, and no others are.
-- Nothing outside a condemned branch is ended except by a kill, and the governor only reports that it has nobody to end when all of those are gone.
-- A login's own process can always kill and spare, however full the table is. If any other asks, nothing changes.
-- A kill ends and counts exactly the processes that are, or descend from, a named founder other than the login itself. It never ends that login, and adds to no branch's count of ended branches. A founder is named if it matches and still has a record. Which founders keep one is only tested.
-- A spare marks and counts exactly the processes in the named branches that aren't condemned, and ends nobody. Otherwise a process is only marked at birth, exactly if its parent is.
-- The governor never ends a spared process, or condemns a branch that holds one. It keeps its slot and its mark until it exits or is killed.
-- Only a review condemns a branch, and only one that's slowed and has ten strikes. A review gives one strike at most, and only if the branch has a fork noted in the last second, and is larger than the peak that was noted or finds the table full.
-- A branch that wasn't slowed for copying itself is only condemned if three branches in it are slowed or were ended, or if no ordinary slot is free and it holds a 16th of them. Those are the true numbers, as a count of the whole table would give them.
-- A branch that was slowed for copying itself and has nine strikes is always condemned, if it has a fork noted in the last second and is larger than its peak, unless it holds a spared process.
-- A branch is only slowed for a full table if no ordinary slot is free, it holds half of them, and no branch inside it that has a record does. Its own count of growth in the last hours is also at least a quarter of them, rounded down, and at least 8. That the count is right is only tested.
-- The governor allocates no memory after it's created, even to kill or spare, and never runs out of records for the family tree or of room for its notices.
-- No job is waiting while an ordinary slot is free, at any time that the machine turns to its next event, or a fork, a start, a login or a command is tried.
-- When its `queue` is carried out, a job starts if an ordinary slot is free, and otherwise goes last in the queue. The jobs that the timeline records as waiting are exactly those that it records as started or as never getting a slot, once each and in the same order.
 
-Apart from those last two, the proofs stop at the governor's methods. They cover the calls that return. It's checked at run time that no count overflows, that the clock doesn't go back, and that a slot which forks or exits is in use. The claims are in src/governor.stet, src/lineage.stet, src/machine.stet, src/policy.stet and src/process_table.stet, and src/proofs/ has their terms and lemmas.
+**Who is ended**
+- A process can't escape a recorded branch by outliving its parent. The governor counts it there exactly if it is, or descends from, the founder.
+- A branch that has been condemned never gains a member. Its forks are denied, and no others are.
+- Nothing outside a condemned branch is ended, except by a kill. The governor never takes a condemned branch for gone while a member is left.
+
+**Kill and spare**
+- A login's own process can always kill and spare, however full the table is. If any other asks, nothing changes.
+- A kill ends and counts exactly the processes in the recorded branches that it names. The login's own branch is never named, and the login is never ended.
+- A spare marks and counts exactly the processes in the recorded branches that it names, apart from condemned ones, and ends nobody. The only other way to be marked is to be born to a marked parent, which always passes it on.
+- The governor never ends a spared process, or condemns a branch that holds one. The process keeps its slot and its mark until it exits or is killed.
+
+**Strikes and blame**
+
+These go by the governor's own notes on a branch: why it was slowed, when it last asked for a fork, its peak size and its growth. That those notes are right is only tested, so nothing proves that a build is never taken for a bomb.
+- A branch is only condemned at a review, once it's slowed and has ten strikes.
+- A review gives a branch one strike at most. It has to have asked for a fork in the last second, and be larger than its peak or find the table full.
+- A branch that was slowed for copying itself and has nine strikes is always condemned at a review if it asked in the last second and is larger than its peak, unless it holds a spared process.
+- Any other branch is only condemned if three branches in it are slowed or were ended, or if no ordinary slot is free and it holds a 16th of them. These are true counts, and a branch that was killed without being condemned doesn't count as ended.
+- A branch is only slowed for a full table if no ordinary slot is free, it holds half of them, and no recorded branch inside it does. Its growth in the last hours also has to be at least a quarter of them, rounded down, and at least 8.
+
+**Memory**
+- The governor allocates no memory after it's created, even to kill or spare. `top` isn't part of it, and does allocate.
+- It never runs out of records for the family tree, or of room for its notices. It can run out of records for slowed branches, of which it has one for every 8 slots and one more. Another branch then goes unslowed until one is free.
+
+**Queued jobs**
+- A job starts at once if an ordinary slot is free, and otherwise goes last in the queue.
+- No job is left waiting while an ordinary slot is free, so no fork, start or login takes one ahead of it.
+- Each job that waits is recorded once, in its turn, as started or as never getting a slot.
+
+Apart from the rules for queued jobs, the proofs stop at the governor, and take on trust what the simulated machine tells it. They don't rule out a crash: it's checked at run time that no count overflows, that the clock doesn't go back, and that a slot which forks or exits is in use. The claims are in src/governor.stet, src/lineage.stet, src/machine.stet, src/policy.stet and src/process_table.stet, and src/proofs/ has their terms and lemmas.
 
 ## What's only tested
 
 - The fading counts, and so each branch's growth and copies. In random runs, the recent counts in every notice are compared with exact decay, in a model that forgets no ancestor.
 - Who is slowed for copying itself or for starting children, at what pace, and when it's released. So are which forks are noted against a branch, that the largest with no spared process is the one that goes to make room, and that a full table is blamed on anyone at all.
+- That only a slowed branch's forks are delayed. Its pace isn't always kept, as REVIEWS.md shows.
 - That a family is slowed for copying itself just the same whether or not its shell has exited, and that a fast leak of orphans is ended once it has filled the table. Nothing proves that a runaway is ever slowed.
 - That a shell, an editor and a build are left alone without a `spare`. These tests take who is innocent from the script, and run on generated machines that already have daemons:
   - Work that fits is never ended or short of room, however full the machine is.
@@ -153,5 +171,5 @@ Apart from those last two, the proofs stop at the governor's methods. They cover
   - However crowded the machine is, innocent work is only ended when the table is full.
 - What `top` lists and who may use it, when a `kept` line is printed, and how the tables count a kill.
 - That the timeline's reasons are what the review found, and that it accounts for every `start`, `login` and `queue` that didn't run.
-- That each `queue` is carried out when it's due and in the script's order, that a job is only given up on at the stop, and the words, times and pids in its lines. Generated queues are compared with a plain model.
-- The script reader, the rest of the report, and the rest of the simulated machine, which tells the governor of each fork and exit and calls for a review every second.
+- That each `queue` is carried out when it's due and in the script's order, that a job is only given up on at the stop, that it runs the right program and never takes a reserved slot, and the words, times and pids in its lines. Generated queues are compared with a plain model.
+- The script reader, the rest of the report, and the rest of the simulated machine, which tells the governor who is a login, reports each fork and exit, and calls for a review every second.
