@@ -60,3 +60,52 @@ Each of these follows the rules as they're written, and could hurt a user.
    - Innocent work is ended: a build that fills the table, a build ahead of a larger slow leak, an init with its daemons, and a shell with its editor (demo/rescue.forks without the `spare`).
    - A runaway is never ended: a leak of a process every 10 s, one that holds under half, a slow bomb on 64 slots, a loop that starts bombs, and a spared bomb.
    - After a slow leak that was started from a login, the owner gets in but can't fork.
+
+## 2027-01-09, of c978a12
+
+The code is the same as in the review above, so I didn't try its findings again. It checked that reports add up, and I checked whether the verdicts are right.
+
+- I ran about 7,800 generated builds, up to four programs deep, each on a table that holds the most that it could ever need. Two were ended, in the way of bug 3. Bug 1 came from reading the rules for the pace.
+- I ran 3,000 generated bombs of one to three programs, some with other work to do, each under a shell with an editor. The shell was never ended. 33 bombs weren't ended whole in 30 minutes. Some of those were just slow, and others led to bug 2.
+- On the largest table I ran two bombs, a leak, `top`, `kill`, and a reserve of all but one slot. None failed or took over 20 s, and the leak took 1.1 GB, within README.md's figures.
+- I found nothing wrong with 200,000 programs, 20,000 nested loops, a chain of 100,000 programs, 20,000 bombs at once, programs named `end` and `program`, odd seeds, an empty or binary script, or a closed input or output.
+
+Scripts are written as above, and all three use the default table.
+
+### Bugs, worst first
+
+**1. Slowing a small build makes it fill the table, and then it's ended.** Each job runs five short commands, one after another.
+
+    stop 1h; at 0s start make
+    program make; repeat 5000; fork job; end; wait; end
+    program job; repeat 5; fork cc; wait; end; end
+    program cc; work 20ms; end
+
+- Right: the build finishes, even if it's slowed. It levels off at 213 processes, about a fifth of the table. With `slots 1100` it's never slowed, and all 5,000 jobs are done in 5.106s. NOTES.md's rule 5 says "My build isn't ended just for being busy", and README.md says "Work that fits is never ended or short of room".
+- Seen: make[1] is slowed at 0.105s, with 204 alive. While it's slowed it grows to 1,016, which is every ordinary slot, and at 181.105s it's condemned as `it kept growing while slowed`. 253 jobs finished, and 906 processes were ended. README.md's limit on "a build that fills the table" doesn't cover this, since the build only fills it when it's slowed.
+- It also happens with `work 10ms` after `fork job`, and jobs of ten commands of 150 ms (277 processes if it's left alone) or three of 1 s (548).
+
+**2. A fast bomb that runs commands before it copies itself is released thousands of times, and lives for hours.** Left alone, this one doubles every 0.6 s.
+
+    stop 24h; at 0s start bomb
+    program bomb; repeat 100; fork ls; wait; end; fork bomb; fork bomb; end
+    program ls; work 5ms; end
+
+- Right: bomb[1] is ended whole, without filling the table again and again. SPEC.md says that the governor finds the branch that's responsible for sustained growth, "delays its forks and finally ends it". With `work 600ms` in place of the loop, it's condemned at 13.609s, and never has over 233 processes. README.md's limit is for a bomb that's "too slow to be seen copying itself", and this one is seen at 3.009s.
+- Seen: bomb[1] is slowed for copying itself 7,019 times. Every time but the last, it's released as `its growth has faded`, with 32 alive at first and 902 in the end. It has filled the table within half an hour. Ten times a part of it is ended for a full table, and the rest grows back. bomb[1] is only condemned at 13118.664s, after over three and a half hours.
+- With `work 50ms` it takes nearly ten hours, and the report has 72,658 lines. Stop that one at 6h, and the 630 bombs that are still running are listed under `Innocent work`.
+
+**3. A build with four sub-builds is ended with 400 slots free.** It can never have more than 620 processes, and nothing in it copies itself or leaks.
+
+    stop 1h; at 0s start ci
+    program ci; repeat 4; fork make; end; repeat 15; fork test; work 1s; end; wait; end
+    program make; repeat 150; fork cc; end; wait; end
+    program cc; work 30s; end
+    program test; work 30s; end
+
+- Right: the build finishes, as it does in 44.020s with `slots 4096`. Rule 5 applies again, and README.md says "However crowded the machine is, innocent work is only ended when the table is full". None of its limits gives this case.
+- Seen: the four makes are slowed, and then ci[1], which is starting one test a second. At 10.129s ci[1] is condemned, with `616 alive, room for 400 more`. All 616 are ended, and nothing finishes.
+
+### For the owner to decide
+
+1. **Should three slowed builds count as three runaways?** NOTES.md's rule 8 lets a branch be condemned while there's room if "three branches in it are slowed or were ended", so it allows bug 3, though rule 5 doesn't. I took rule 5 to come first. If rule 8 does, then bug 3 is a limit that README.md should give.
