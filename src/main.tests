@@ -1148,3 +1148,39 @@ test "a job doesn't take a reserved slot that's given up, so the next login gets
     "10.001s  backup[6] started after waiting 9.001s",
   ])
 }
+
+test "a slowed build's jobs run their commands at full speed, so it finishes" with scenarios {
+  script = """
+    stop 1h; at 0s start make
+    program make; repeat 5000; fork job; end; wait; end
+    program job; repeat 5; fork cc; wait; end; end
+    program cc; work 20ms; end
+    """
+
+  expected = """
+    1024 slots, 8 reserved for login. Ran for 8.030s, with at most 213 processes at once.
+
+    Timeline
+        0.105s  slowed make[1]: it starts children faster than they finish
+                  branch: make[1]
+                  evidence: 407 recent births (0 of them copies), 205 recent deaths; 204 alive, room for 812 more
+        1.105s  released make[1]: its growth has faded, with 7 alive; 31 forks delayed
+        1.215s  slowed make[1]: it starts children faster than they finish
+                  branch: make[1]
+                  evidence: 1168 recent births (0 of them copies), 965 recent deaths; 206 alive, room for 810 more
+        2.215s  released make[1]: its growth has faded, with 7 alive; 31 forks delayed
+        2.327s  slowed make[1]: it starts children faster than they finish
+                  branch: make[1]
+                  evidence: 1879 recent births (0 of them copies), 1677 recent deaths; 207 alive, room for 809 more
+        3.327s  released make[1]: its growth has faded, with 7 alive; 31 forks delayed
+
+    Innocent work
+    program  started  finished  ended  running  mean run  forks  delayed  no room  waited
+    make           1         1      0        0    8.030s   5000       93        0  2.924s
+    job         5000      5000      0        0    0.106s  25000        0        0  0.000s
+    cc         25000     25000      0        0    0.021s      0        0        0  0.000s
+
+    """
+
+  expect_report(script, expected)
+}
