@@ -1,0 +1,52 @@
+// Generated builds, each alone on a table that it fits. Whatever the governor makes of one, it has
+// to finish.
+import ./machine { History }
+import ./script
+
+// Takes a script with a semicolon for each line break.
+fn run_on(ordinary: Int, text: Str) -> History {
+  machine.run(script.parse("slots {ordinary + 8}; stop 24h; {text}".replace(";", "\n")), seed: 1)
+}
+
+fn has_finished(history: History) -> Bool {
+  history.guilty.all(tally => tally.started == 0)
+    and history.innocent.all(tally => tally.finished == tally.started)
+}
+
+type Gap = Int where 1 <= it <= 20
+type Lifetime = Int where 10 <= it <= 40
+type Stages = Int where 1 <= it <= 6
+type Width = Int where 1 <= it <= 3
+type Spare = Int where 1 <= it <= 100
+
+// A make that never waits. Its jobs finish as fast as it starts them, once it has got going.
+data Stream {
+  gap: Gap,            // The milliseconds between one job and the next.
+  lifetime: Lifetime,  // How many of those gaps a job works for.
+  stages: Stages,      // How many pipelines a job runs, one after another.
+  width: Width,        // How many commands a pipeline has.
+  has_subshell: Bool,  // Whether a process stands between a job and each pipeline.
+}
+
+fn Stream.script(self) -> Text {
+  pipeline = "repeat {@width}; fork cc; end; wait"
+  """
+    at 0s start make
+    program make; repeat 500; fork job; work {@gap}ms; end; wait; end
+    program job; repeat {@stages}; {if @has_subshell { "fork sh; wait" } else { pipeline }}; end; end
+    program sh; {pipeline}; end
+    program cc; work {@gap * @lifetime * 1000 / @stages}us; end
+    """
+}
+
+test "slowing a build never makes it outgrow a table that it fits when it's left alone" (
+  build: Stream,
+  spare: Spare,
+) {
+  alone = run_on(4000, build.script())
+  expect alone.timeline.is_empty()
+
+  // Jobs that start at other times can line up a little differently.
+  governed = run_on(alone.peak + alone.peak / 4 + spare, build.script())
+  expect has_finished(governed) and governed.innocent.all(tally => tally.refused == 0)
+}
