@@ -40,6 +40,8 @@ README.md gives the limits that the settled ones leave.
 - If many small or very slow families fill the table between them, nobody is blamed. The reserve still lets the owner in.
 - The slowed branches share a pace of a 32nd of the room each second, with at least one fork a second each. A branch's founder has a second queue, at the same pace.
 - A branch that's slowed for starting children only answers for its founder's forks. If half of it is orphans, it also answers for those of the founder's children of under 10 s, and their families.
+- A fork waits in the queue of the nearest branch around it that delays it. Even one that isn't delayed is kept out of the reserve, if it's in a slowed branch.
+- A runaway that was ended only counts for the nearest branch around it that was slowed at the time, and only until that's released or slowed anew.
 - Strikes needn't be consecutive. A branch isn't released within 10 s of one, unless it was slowed for a full table and there's room again.
 - At most one branch is condemned to make room at each review: the largest that holds no spared process.
 - At most one branch for every 8 slots, and one more, can be slowed at once.

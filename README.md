@@ -92,7 +92,11 @@ Every process founds a branch, which holds all its descendants. Each branch coun
 | **Its founder keeps starting children:** its growth is a quarter of the room, leaving out large or old children, who answer for themselves. | a review finds no ordinary slot free and it holds a 16th of them, or three branches in it are slowed or were ended |
 | **The table is full,** it's the smallest branch that holds half of the ordinary slots, and one of its own members asks for a fork. In the last hours it has to have grown by a quarter of them itself, rounded down, and it or a branch around it by half. | the table stays full |
 
-A slowed branch's forks wait their turn, at a pace that drops with the room. It's reviewed every second, and gets a strike if it has grown anyway, or is still forking at a full table. It's released once its growth has faded. A condemned branch's forks are denied while its processes are ended.
+A *runaway* here is a branch that's slowed for copying itself, or was condemned.
+
+A slowed branch's forks wait their turn, at a pace that drops with the room. One that's slowed for starting children only delays the forks that it answers for, unless a runaway is in it or was ended in it. Those are its founder's, and its new children's if it leaves orphans, so a build's jobs run at full speed.
+
+A slowed branch is reviewed every second, and gets a strike if it has grown anyway, or is still forking at a full table. It's released once its growth has faded. A condemned branch's forks are denied while its processes are ended.
 
 A branch that was slowed for a full table is condemned as `it kept asking for forks at a full table`. It's also released as soon as over an eighth of the ordinary slots is free, and then the reason is `the table has room again`, even if its growth has faded too. Any other branch is condemned as `it kept growing while slowed`, even if some of its strikes were only for asking at a full table.
 

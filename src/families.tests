@@ -184,13 +184,23 @@ test "a loop that leaks children is ended when it has filled the table" {
       "repeat; fork idle; end; end",
       "repeat; fork idle; work 200ms; end; end",
       "repeat; fork daemon; wait; end; end; program daemon; fork idle; end",
-      "repeat; fork pack; work 3s; end; end; program pack; repeat 20; fork idle; end; end",
     )
   )
 
   expect result.branches(:slowed) == ["suspect[3] spawning"]
   expect result.branches(:condemned) == ["suspect[3] spawning"]
   expect result.has_spared_innocents() and result.history.peak == 1016
+}
+
+test "a loop that leaks packs of children is ended whole, though its last packs are slowed too" {
+  result = run_beside_innocents(
+    "repeat; fork pack; work 3s; end; end; program pack; repeat 20; fork idle; end; end"
+  )
+
+  expect result.branches(:slowed).filter(name => not name.starts_with("pack["))
+    == ["suspect[3] spawning"]
+  expect result.branches(:condemned) == ["suspect[3] spawning"]
+  expect result.has_spared_innocents()
 }
 
 test "a leak of orphans is ended, though it's waiting for a child when the table fills" {
@@ -442,16 +452,22 @@ test "a loop that starts bombs slowly is never ended, though its bombs are" {
   expect result.branches(:condemned).size > 50 and result.tally("loop").started == 1
 }
 
-test "a leak of orphans that holds under half is released, if its starts grow old in the queue" {
-  result = run("""
-    slots 410; reserve 2; stop 25m; at 0s start init; at 10m start watchdog
-    program init; repeat 209; fork idle; work 2s; end; end
-    program watchdog; repeat; fork start-daemons; wait 3; end; end
-    program start-daemons; repeat 4; fork idle; end; end
-    """)
+fn run_watchdog(orphans: Int, runaways: [Str] = []) -> Run {
+  run(
+    """
+      slots 410; reserve 2; stop 25m; at 0s start init; at 10m start watchdog
+      program init; repeat 209; fork idle; work 2s; end; end
+      program watchdog; repeat; fork start-daemons; wait 3; end; end
+      program start-daemons; repeat {orphans}; fork idle; end; end
+      """,
+    runaways,
+  )
+}
 
-  expect result.history.peak == 408
-    and result.branches(:released).last() == "watchdog[211] spawning"
+test "a leak of orphans that holds under half is released, if its starts grow old in the queue" {
+  result = run_watchdog(orphans: 12)
+  expect result.history.peak == 408 and result.branches(:released).has("watchdog[211] spawning")
+  expect run_watchdog(orphans: 4, ["watchdog"]).branches(:condemned) == ["watchdog[211] spawning"]
 }
 
 test "a slow bomb on a small table loses half of itself again and again, and is never gone" {

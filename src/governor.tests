@@ -566,7 +566,7 @@ test "while an ordinary slot is free, only a copier or a starter of runaways is 
 }
 
 test "those spawning runs do get as far as condemning" {
-  worlds = List.filled_by(24, i => run_spawning_world(40, reserved: 6, seed: u64(i + 1)))
+  worlds = List.filled_by(48, i => run_spawning_world(40, reserved: 6, seed: u64(i + 1)))
   expect worlds.sum(world => world.spawners_condemned) >= 3
 }
 
@@ -670,6 +670,34 @@ test "a branch that starts too many children only answers for its founder's own 
   _ = governor.fork(if is_founder { make } else { job }, 2, noon + 2s)
   governor.review(noon + 2s)
   expect governor.is_reaping() == is_founder
+}
+
+test "a job's fork only waits in a slowed build if a runaway is in the build, or was ended in it" {
+  inner = each(Shape.all)
+  is_ended = each(true, false)
+  var governor = Governor(200, 1)
+  make = governor.plant_family(1)
+  job = governor.plant(make)
+  governor.slow(make, :spawning)
+  governor.slow(governor.plant_family(2, make), inner)
+  if is_ended {
+    governor.condemn(1, noon)
+    while governor.reap(noon) is not none {}
+  }
+
+  expect governor.fork(job, 2, noon) is :born(_)
+  expect (governor.fork(job, 2, noon) is :wait(_)) == (inner is :copying or is_ended)
+}
+
+test "a fork that a slowed build doesn't delay still waits for a slowed branch around the build" {
+  var governor = Governor(200, 1)
+  shell = governor.plant_family(1)
+  make = governor.plant_family(1, shell)
+  job = governor.plant(make)
+  governor.slow(make, :spawning)
+  governor.slow(shell, each(Shape.copying, Shape.spreading))
+  expect governor.fork(job, 2, noon) is :born(_) and governor.fork(job, 2, noon) is :wait(_)
+  expect governor.cases[..2].map(case => case.delayed) == [0, 1]
 }
 
 test "with room to spare, it takes three slowed or ended branches to condemn the one around them" {
@@ -842,7 +870,7 @@ test "a process doesn't inherit the turn of the one that had its slot" {
   var governor = Governor(20, 1)
   make = governor.plant_family(1)
   job = governor.plant(make)
-  governor.slow(make, :spawning)
+  governor.slow(make, :copying)
   expect governor.fork(job, 2, noon) is :born(_)
   expect governor.fork(job, 2, noon) is :wait(_)
   governor.exit(job, noon)

@@ -89,6 +89,12 @@ pub fn Case.answers_for_fork(self, is_founder: Bool, is_in_new_child: Bool) -> B
   is_founder or @shape is not :spawning or (@leaves_orphans and is_in_new_child)
 }
 
+// Whether even the forks that it doesn't answer for have to wait. Delaying a build's jobs would
+// only make them pile up, but the children of a branch that starts runaways may be the next ones.
+pub fn Case.delays_every_fork(self, inner_runaways: Int) -> Bool {
+  inner_runaways + @inner_cases_ended > 0
+}
+
 fn Case.is_pressing(self, now: Duration) -> Bool { now - @last_pressed <= review_interval }
 
 // Returns when a fork that's asked for now may happen. Forks go in the order that they were asked
