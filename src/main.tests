@@ -1184,3 +1184,141 @@ test "a slowed build's jobs run their commands at full speed, so it finishes" wi
 
   expect_report(script, expected)
 }
+
+test "a build with four slowed sub-builds is left to finish" with scenarios {
+  script = """
+    stop 1h; at 0s start ci
+    program ci; repeat 4; fork make; end; repeat 15; fork test; work 1s; end; wait; end
+    program make; repeat 150; fork cc; end; wait; end
+    program cc; work 30s; end
+    program test; work 30s; end
+    """
+
+  expected = """
+    1024 slots, 8 reserved for login. Ran for 44.020s, with at most 620 processes at once.
+
+    Timeline
+        0.129s  slowed make[3]: it starts children faster than they finish
+                  branch: ci[1] > make[3]
+                  evidence: 126 recent births (0 of them copies), 0 recent deaths; 127 alive, room for 506 more
+        0.129s  slowed make[2]: it starts children faster than they finish
+                  branch: ci[1] > make[2]
+                  evidence: 127 recent births (0 of them copies), 0 recent deaths; 128 alive, room for 505 more
+        0.130s  slowed make[5]: it starts children faster than they finish
+                  branch: ci[1] > make[5]
+                  evidence: 126 recent births (0 of them copies), 0 recent deaths; 127 alive, room for 503 more
+        0.131s  slowed make[8]: it starts children faster than they finish
+                  branch: ci[1] > make[8]
+                  evidence: 126 recent births (0 of them copies), 0 recent deaths; 127 alive, room for 502 more
+        1.006s  slowed ci[1]: it starts children faster than they finish
+                  branch: ci[1]
+                  evidence: 495 recent births (0 of them copies), 0 recent deaths; 529 alive, room for 487 more
+       18.129s  released make[8]: its growth has faded, with 151 alive; 23 forks delayed
+       18.129s  released make[5]: its growth has faded, with 151 alive; 23 forks delayed
+       18.129s  released make[2]: its growth has faded, with 151 alive; 22 forks delayed
+       18.129s  released make[3]: its growth has faded, with 151 alive; 23 forks delayed
+       24.129s  released ci[1]: its growth has faded, with 620 alive; 0 forks delayed
+
+    Innocent work
+    program  started  finished  ended  running  mean run  forks  delayed  no room   waited
+    ci             1         1      0        0   44.020s     19        0        0   0.000s
+    make           4         4      0        0   37.586s    600       91        0  29.741s
+    cc           600       600      0        0   30.001s      0        0        0   0.000s
+    test          15        15      0        0   30.001s      0        0        0   0.000s
+
+    """
+
+  expect_report(script, expected)
+}
+
+test "a loop that starts bombs is ended whole, while there's still room" with scenarios {
+  script = """
+    slots 128; stop 10m; at 0s start loop; at 0s start editor
+    program loop; repeat; fork bomb; work 200ms; end; end
+    program bomb; fork bomb; fork bomb; work 24h; end
+    program editor; work 1m; end
+    """
+
+  expected = """
+    128 slots, 8 reserved for login. Ran for 60.001s, with at most 103 processes at once.
+
+    Timeline
+        0.005s  slowed bomb[3]: it's copying itself
+                  branch: loop[1] > bomb[3]
+                  evidence: 8 recent births (7 of them copies), 0 recent deaths; 8 alive, room for 110 more
+        0.206s  slowed bomb[12]: it's copying itself
+                  branch: loop[1] > bomb[12]
+                  evidence: 8 recent births (7 of them copies), 0 recent deaths; 8 alive, room for 101 more
+        0.407s  slowed bomb[22]: it's copying itself
+                  branch: loop[1] > bomb[22]
+                  evidence: 8 recent births (7 of them copies), 0 recent deaths; 8 alive, room for 91 more
+        0.608s  slowed bomb[32]: it's copying itself
+                  branch: loop[1] > bomb[32]
+                  evidence: 8 recent births (7 of them copies), 0 recent deaths; 8 alive, room for 81 more
+        0.805s  slowed loop[1]: it starts children faster than they finish
+                  branch: loop[1]
+                  evidence: 38 recent births (0 of them copies), 0 recent deaths; 39 alive, room for 80 more
+       10.005s  condemned loop[1]: it kept growing while slowed, at 10 reviews
+                  evidence: 65 recent births (0 of them copies), 0 recent deaths; 102 alive, room for 17 more
+       10.005s  condemned bomb[32]: it kept growing while slowed, at 10 reviews
+                  evidence: 11 recent births (11 of them copies), 0 recent deaths; 18 alive, room for 17 more
+       10.005s  condemned bomb[22]: it kept growing while slowed, at 10 reviews
+                  evidence: 11 recent births (11 of them copies), 0 recent deaths; 18 alive, room for 17 more
+       10.005s  condemned bomb[12]: it kept growing while slowed, at 10 reviews
+                  evidence: 13 recent births (13 of them copies), 0 recent deaths; 21 alive, room for 17 more
+       10.005s  condemned bomb[3]: it kept growing while slowed, at 10 reviews
+                  evidence: 14 recent births (14 of them copies), 0 recent deaths; 24 alive, room for 17 more
+       10.108s  ended loop[1]: 21 processes ended, 35 forks delayed and 1 denied
+       10.108s  ended bomb[32]: 18 processes ended, 21 forks delayed and 0 denied
+       10.108s  ended bomb[22]: 18 processes ended, 21 forks delayed and 0 denied
+       10.108s  ended bomb[12]: 21 processes ended, 25 forks delayed and 2 denied
+       10.108s  ended bomb[3]: 24 processes ended, 30 forks delayed and 0 denied
+
+    Innocent work
+    program  started  finished  ended  running  mean run  forks  delayed  no room  waited
+    editor         1         1      0        0   60.001s      0        0        0  0.000s
+
+    In condemned branches
+    program  started  finished  ended  running  mean run  forks  delayed  no room    waited
+    loop           1         0      1        0         -     15        9        0    7.191s
+    bomb         101         0    101        0         -    157      123        0  469.651s
+
+    """
+
+  expect_report(script, expected)
+}
+
+test "a leak of jobs that each have a child is ended whole, at a full table" with scenarios {
+  script = """
+    slots 128; stop 10m; at 0s start leak; at 0s start editor
+    program leak; repeat; fork job; work 100ms; end; end
+    program job; fork idle; wait; end
+    program idle; work 24h; end
+    program editor; work 4m; end
+    """
+
+  expected = """
+    128 slots, 8 reserved for login. Ran for 240.001s, with at most 120 processes at once.
+
+    Timeline
+        1.213s  slowed leak[1]: it starts children faster than they finish
+                  branch: leak[1]
+                  evidence: 24 recent births (0 of them copies), 0 recent deaths; 25 alive, room for 94 more
+       33.213s  condemned leak[1]: it kept growing while slowed, at 32 reviews
+                  evidence: 34 recent births (0 of them copies), 0 recent deaths; 119 alive, room for 0 more
+       33.333s  ended leak[1]: 119 processes ended, 46 forks delayed and 0 denied
+
+    Innocent work
+    program  started  finished  ended  running  mean run  forks  delayed  no room  waited
+    editor         1         1      0        0  240.001s      0        0        0  0.000s
+
+    In condemned branches
+    program  started  finished  ended  running  mean run  forks  delayed  no room   waited
+    leak           1         0      1        0         -     59       46        0  27.269s
+    job           59         0     59        0         -     59        0        0   0.000s
+    idle          59         0     59        0         -      0        0        0   0.000s
+
+    """
+
+  expect_report(script, expected)
+}
