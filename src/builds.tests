@@ -50,3 +50,28 @@ test "slowing a build never makes it outgrow a table that it fits when it's left
   governed = run_on(alone.peak + alone.peak / 4 + spare, build.script())
   expect has_finished(governed) and governed.innocent.all(tally => tally.refused == 0)
 }
+
+type Makes = Int where 1 <= it <= 8
+type Jobs = Int where 1 <= it <= 40
+type Checks = Int where 1 <= it <= 30
+
+// A ci starts some wide makes at once, and then a check every second.
+data Nest { makes: Makes, jobs: Jobs, checks: Checks }
+
+fn Nest.script(self) -> Text {
+  """
+    at 0s start ci
+    program ci; repeat {@makes}; fork make; end; repeat {@checks}; fork check; work 1s; end; wait; end
+    program make; repeat {5 * @jobs}; fork cc; end; wait; end
+    program cc; work 30s; end
+    program check; work 30s; end
+    """
+}
+
+test "a build of sub-builds finishes, if there's a slot for every process that it starts" (
+  build: Nest,
+  spare: Spare,
+) {
+  processes = 1 + build.makes * (1 + 5 * build.jobs) + build.checks
+  expect has_finished(run_on(processes + spare, build.script()))
+}

@@ -48,6 +48,10 @@ pub spec fn pins_below(records: [Record], pid: Int) -> Int {
   records.count(record => record.pin is not none and record.is_below(pid))
 }
 
+pub spec fn runaways_below(records: [Record], pid: Int) -> Int {
+  records.count(record => record.is_runaway and record.is_below(pid))
+}
+
 pub proof fn pins_apart_from_own(tree: Lineage, branch: Branch) {
   require tree.is_branch(branch)
 
