@@ -14,7 +14,7 @@ README.md gives the limits that the settled ones leave.
 5. My build isn't ended just for being busy, and a runaway is slowed before it's ended.
 6. The governor works when memory has run out: it allocates nothing after it starts, and never runs out of records.
 7. A full table never gets a branch slowed when a smaller branch inside it holds half of the ordinary slots.
-8. While an ordinary slot is free, no branch is condemned unless it was slowed for copying itself, or three branches in it are slowed or were ended. A kill is never one of the three, but a condemned branch that a kill finishes off is.
+8. While an ordinary slot is free, no branch is condemned unless it was slowed for copying itself, or three runaways are in it or were ended in it. A runaway is a branch that's slowed for copying itself, or was condemned. A kill is never one of the three, but a condemned branch that a kill finishes off is.
 9. A branch is never slowed for a full table unless it grew by a quarter of the ordinary slots itself, in the last hours.
 10. My login, and nothing else, can kill or spare, however full the table is.
 11. A kill leaves nothing of the branches that it names, not even an orphan, and ends nothing else.

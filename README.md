@@ -89,7 +89,7 @@ Every process founds a branch, which holds all its descendants. Each branch coun
 | A branch is slowed when | It's condemned after ten strikes, if |
 |-|-|
 | **It's copying itself:** its founder's program was born in it twice of late, and its growth is a 16th of the room. The eldest such ancestor is blamed. | (always) |
-| **Its founder keeps starting children:** its growth is a quarter of the room, leaving out large or old children, who answer for themselves. | a review finds no ordinary slot free and it holds a 16th of them, or three branches in it are slowed or were ended |
+| **Its founder keeps starting children:** its growth is a quarter of the room, leaving out large or old children, who answer for themselves. | a review finds no ordinary slot free and it holds a 16th of them, or three runaways are in it or were ended in it |
 | **The table is full,** it's the smallest branch that holds half of the ordinary slots, and one of its own members asks for a fork. In the last hours it has to have grown by a quarter of them itself, rounded down, and it or a branch around it by half. | the table stays full |
 
 A *runaway* here is a branch that's slowed for copying itself, or was condemned.
@@ -149,7 +149,7 @@ These go by the governor's own notes on a branch: why it was slowed, when it las
 - A branch is only condemned at a review, once it's slowed and has ten strikes.
 - A review gives a branch one strike at most. It has to have asked for a fork in the last second, and be larger than its peak or find the table full.
 - A branch that was slowed for copying itself and has nine strikes is always condemned at a review if it asked in the last second and is larger than its peak, unless it holds a spared process.
-- Any other branch is only condemned if three branches in it are slowed or were ended, or if no ordinary slot is free and it holds a 16th of them. These are true counts, and a branch that was killed without being condemned doesn't count as ended.
+- Any other branch is only condemned if three runaways are in it or were ended in it, or if no ordinary slot is free and it holds a 16th of them. These are true counts, and a branch that was killed without being condemned doesn't count as ended.
 - A branch is only slowed for a full table if no ordinary slot is free, it holds half of them, and no recorded branch inside it does. Its growth in the last hours also has to be at least a quarter of them, rounded down, and at least 8.
 
 **Memory**

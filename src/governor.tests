@@ -693,27 +693,29 @@ test "a fork that a slowed build doesn't delay still waits for a slowed branch a
   expect governor.cases[..2].map(case => case.delayed) == [0, 1]
 }
 
-test "with room to spare, it takes three slowed or ended branches to condemn the one around them" {
+test "with room to spare, it takes three runaways to condemn the branch around them" {
+  shape = each(Shape.all)
   slowed = each(0..=3)
   ended = each(0..=3)
   var governor = Governor(200, 1)
   starter = governor.plant_family(1)
   governor.slow(starter, :spawning, strikes: 9)
   for _ in 0..ended {
-    governor.slow(governor.plant_family(2, starter), :copying)
+    governor.slow(governor.plant_family(2, starter), shape)
     governor.condemn(governor.open_cases - 1, noon)
     while governor.reap(noon) is not none {}
   }
 
   // These have just had a strike, so they aren't released.
   for _ in 0..slowed {
-    governor.slow(governor.plant_family(2, starter), :copying, strikes: 1)
+    governor.slow(governor.plant_family(2, starter), shape, strikes: 1)
     governor.cases[governor.open_cases - 1].last_strike = noon
   }
 
   _ = governor.plant(starter)
   governor.review(noon)
-  expect governor.changed(:condemned).has(governor.home_of(starter)) == (slowed + ended >= 3)
+  runaways = ended + if shape is :copying { slowed } else { 0 }
+  expect governor.changed(:condemned).has(governor.home_of(starter)) == (runaways >= 3)
 }
 
 fn Governor.log_in(edit self) -> Slot { @launch(9, is_login: true, noon) else panic("it got in") }

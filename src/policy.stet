@@ -10,9 +10,9 @@ pub const strikes_to_condemn = 10
 // A branch isn't released this soon after a strike.
 const probation = 10s
 
-// A branch that keeps growing, with this many slowed or ended branches in it, is what's starting
-// them.
-const inner_cases_to_condemn = 3
+// A runaway is a branch that's slowed for copying itself, or was condemned. A branch that keeps
+// growing, with this many in it or ended in it, is what's starting them.
+const runaways_to_condemn = 3
 
 // Less growth than this is never held against a branch, however full the table is.
 const least_growth = 8
@@ -56,6 +56,7 @@ pub data Findings {
   leaves_orphans: Bool = false,  // Half of a spawning branch was left by children that exited.
   holds_spared: Bool = false,
   inner_cases: Int,
+  inner_runaways: Int = 0,
   space: Space,
 }
 
@@ -125,7 +126,7 @@ pub fn Case.verdict(self, found: Findings, now: Duration) -> Verdict {
   // A build, which neither copies itself nor starts runaways, is safe while an ordinary slot is
   // free, and while it holds less than a 16th of them.
   claim if @shape is not :copying
-      and found.inner_cases + @inner_cases_ended < 3
+      and found.inner_runaways + @inner_cases_ended < 3
       and (found.space.room > 0 or found.held * 16 < found.space.slots) {
     not is_condemning and result is not :reprieve
   }
@@ -164,8 +165,7 @@ pub fn Case.verdict(self, found: Findings, now: Duration) -> Verdict {
   }
 
   if @strikes + 1 < strikes_to_condemn { return :strike }
-  starts_runaways = found.inner_cases + @inner_cases_ended >= inner_cases_to_condemn
-  is_runaway = @shape is :copying or starts_runaways
+  is_runaway = @shape is :copying or @starts_runaways(found)
   if not is_runaway and not is_crowding_out_others(found) { return :strike }
   if found.holds_spared { return :reprieve }
   if is_runaway { :condemn } else { :condemn_for_room }
@@ -174,6 +174,10 @@ pub fn Case.verdict(self, found: Findings, now: Duration) -> Verdict {
 // Whether it was slowed for a full table, and over an eighth is now free.
 pub fn Case.has_room_again(self, space: Space) -> Bool {
   @shape is :spreading and space.room * 8 > space.slots
+}
+
+fn Case.starts_runaways(self, found: Findings) -> Bool {
+  found.inner_runaways + @inner_cases_ended >= runaways_to_condemn
 }
 
 fn Case.has_faded(self, found: Findings) -> Bool {

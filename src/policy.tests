@@ -84,12 +84,14 @@ test "a branch that was slowed for a full table may grow once it isn't, and is r
 
 test "a spared process turns a condemnation into a reprieve, and changes no other verdict" {
   case = Case { ..slowed, shape: each(Shape.all), strikes: each(0, 8, 9, 14) }
+  inner_cases = each(0, 3)
   found = Findings {
     ..growing,
     size: each(100, 101),
     growth: each(0, 500),
     held: each(99, 100),
-    inner_cases: each(0, 3),
+    inner_cases,
+    inner_runaways: min(inner_cases, each(0, 3)),
     space: Space { slots: 1600, room: each(0, 1, 800) },
   }
 

@@ -53,7 +53,8 @@ test "the reason for a release or a condemnation is what the review found" {
   strikes = each(0, 9, 14)
   case = Case { branch: 1, shape, peak: 40, last_pressed: 1m, strikes }
   space = Space { slots, room }
-  found = Findings { size: live, growth, live, held: live, inner_cases: each(0, 3), space }
+  (inner_cases, inner_runaways) = each((0, 0), (3, 0), (3, 3))
+  found = Findings { size: live, growth, live, held: live, inner_cases, inner_runaways, space }
   line = line_after_review(case, found) else return
 
   if line.starts_with("condemned") {
