@@ -248,6 +248,38 @@ test "a fast leak is ended once it has filled the table, whichever of its member
   expect result.condemned() == ["suspect"]
 }
 
+table Offspring | steps: Str {
+  burst         | "repeat; fork daemon; end"
+  fast_leak     | "repeat; fork daemon; work 10ms; end"
+  steady_leak   | "repeat; fork daemon; work 200ms; end"
+  orphans       | "repeat; fork detach; wait; end"
+  bomb          | "fork offspring; fork offspring"
+}
+
+type Gap = Int where 1 <= it <= 200
+type WideRoom = Int where 120 <= it <= 400
+
+test "a fast loop that starts leaks or bombs is ended whole, whether or not it can take half" (
+  offspring: Offspring,
+  gap: Gap,
+  room: WideRoom,
+  is_crowded: Bool,
+) {
+  daemons = if is_crowded { room + 10 } else { 1 }
+  text = """
+    slots {room + daemons + 2}; reserve 2; stop 20m; at 0s start init; at 15m start suspect
+    program init; repeat {daemons}; fork daemon; work 2s; end; end
+    program suspect; repeat; fork offspring; work {gap}ms; end; end
+    program offspring; {offspring.steps}; end
+    program detach; fork daemon; end
+    program daemon; work 100h; end
+    """
+
+  parsed = script.parse(text.replace(";", "\n"))
+  result = Run { script: parsed, history: machine.run(parsed, seed: 1), has_runaway: true }
+  expect result.condemned().has("suspect") and not result.is_in_condemned_branch("init")
+}
+
 table Family | programs: Str {
   bomb       | "program suspect; fork suspect; fork suspect; end"
   slow_bomb  | "program suspect; work 1s..3s; fork suspect; fork suspect; wait; end"
