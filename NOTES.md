@@ -36,7 +36,8 @@ README.md gives the limits that the settled ones leave.
 - A family that copies itself is judged by the growth of its eldest copier, even one that has exited. So it isn't slowed while its young only replace its old.
 - A child answers for its own growth once it's 10 s old, or has a quarter of its parent's branch or half of that branch's growth. So beside a runaway, a small new build can get its shell slowed for a few seconds.
 - Once a founder has been cleared of starting too many children, it isn't looked at again for a millisecond for each thousand that it has.
-- While a branch, or one in it, is slowed, it isn't blamed for a full table, and what it took isn't held against the branches in it.
+- While a branch, or one in it, is slowed, it isn't blamed for a full table, and what it took isn't held against the branches in it. The next line is the exception.
+- A branch that's slowed for starting children is taken for a loop of leaks if it's due for release, but is still asking at a full table, holds a 16th of it, and has three slowed or ended branches in it. For the rest of that slowing it gets a strike whenever it asks at a full table while it holds a 16th. One that holds half of the ordinary slots and has had no runaway in it is released instead, as it can then be slowed for the full table.
 - If many small or very slow families fill the table between them, nobody is blamed. The reserve still lets the owner in.
 - The slowed branches share a pace of a 32nd of the room each second, with at least one fork a second each. A branch's founder has a second queue, at the same pace.
 - A branch that's slowed for starting children only answers for its founder's forks. If half of it is orphans, it also answers for those of the founder's children of under 10 s, and their families.

@@ -470,6 +470,7 @@ fn Governor.review_case(edit self, index: Size, now: Duration) -> Verdict {
   Case { branch, shape, .. } = @cases[index]
   found = @examine(branch, shape, now)
   verdict = @cases[index].verdict(found, now)
+  if @cases[index].is_jamming(found, now) { @cases[index].has_jammed = true }
   @cases[index].peak = max(@cases[index].peak, found.size)
   @cases[index].leaves_orphans = found.leaves_orphans
   if verdict is :strike | :reprieve | :condemn | :condemn_for_room { @cases[index].add_strike(now) }

@@ -14,6 +14,9 @@ const probation = 10s
 // growing, with this many in it or ended in it, is what's starting them.
 const runaways_to_condemn = 3
 
+// A branch isn't taken for a loop that starts leaks with fewer slowed or ended branches in it.
+const least_leaks = 3
+
 // Less growth than this is never held against a branch, however full the table is.
 const least_growth = 8
 
@@ -42,6 +45,7 @@ pub data Case {
   inner_cases_ended: Int = 0,
   is_condemned: Bool = false,
   was_reprieved: Bool = false,
+  has_jammed: Bool = false,
   delayed: Int = 0,  // How many forks have had to wait.
   denied: Int = 0,
   ended: Int = 0,
@@ -160,8 +164,7 @@ pub fn Case.verdict(self, found: Findings, now: Duration) -> Verdict {
 
   if @has_room_again(found.space) { return :release }
   if not @is_still_growing(found, now) {
-    is_on_probation = @strikes > 0 and now - @last_strike < probation
-    return if @has_faded(found) and not is_on_probation { :release } else { :keep }
+    return if @seems_settled(found, now) { :release } else { :keep }
   }
 
   if @strikes + 1 < strikes_to_condemn { return :strike }
@@ -184,10 +187,33 @@ fn Case.has_faded(self, found: Findings) -> Bool {
   found.growth < threshold(@shape, found.space) / 2
 }
 
+fn Case.seems_settled(self, found: Findings, now: Duration) -> Bool {
+  is_on_probation = @strikes > 0 and now - @last_strike < probation
+  @has_faded(found) and not is_on_probation
+}
+
+// A loop that starts leaks seems to settle once they've filled the table, since they answer for
+// their own growth. If it were released, nothing would end it, so it's blamed from then on.
+pub fn Case.is_jamming(self, found: Findings, now: Duration) -> Bool {
+  // One that's too small to be ended would only shield the branches around it.
+  if not is_crowding_out_others(found) { return false }
+  if @has_jammed { return true }
+
+  // With half of the slots it will be slowed for the full table, unless runaways keep it from that.
+  will_be_blamed =
+    found.held * 2 >= found.space.slots and found.inner_runaways + @inner_cases_ended == 0
+
+  @shape is :spawning
+    and found.inner_cases + @inner_cases_ended >= least_leaks
+    and @is_pressing(now)
+    and @seems_settled(found, now)
+    and not will_be_blamed
+}
+
 fn Case.is_still_growing(self, found: Findings, now: Duration) -> Bool {
   // A full table hides growth, so then it's enough to keep trying, if nobody else is to blame.
   is_to_blame = @shape is :copying or (found.inner_cases == 0 and not @has_faded(found))
-  is_stalled = found.space.room == 0 and is_to_blame
+  is_stalled = found.space.room == 0 and (is_to_blame or @is_jamming(found, now))
 
   // A spreading branch may be many innocent jobs, so it's only judged for keeping the table full.
   has_grown = found.size > @peak and @shape is not :spreading

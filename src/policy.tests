@@ -99,3 +99,29 @@ test "a spared process turns a condemnation into a reprieve, and changes no othe
   expect case.verdict(Findings { ..found, holds_spared: true }, 11s)
     == if usual is :condemn | :condemn_for_room { :reprieve } else { usual }
 }
+
+// Its growth has faded, and it has three slowed builds or leaks in it.
+const jam = Findings {
+  size: 100,
+  growth: 0,
+  live: 799,
+  held: 799,
+  inner_cases: 3,
+  space: Space { slots: 1600, room: 0 },
+}
+
+test "a loop that's still asking isn't released at a full table, if nothing else would end it" {
+  starter = Case { ..slowed, shape: :spawning }
+  expect starter.verdict(jam, 11s) == :strike
+  expect starter.verdict(jam, 12s) == :release
+  expect starter.verdict(Findings { ..jam, inner_cases: 2 }, 11s) == :release
+  expect starter.verdict(Findings { ..jam, held: 99 }, 11s) == :release
+  expect starter.verdict(Findings { ..jam, held: 800 }, 11s) == :release
+  expect starter.verdict(Findings { ..jam, held: 800, inner_runaways: 1 }, 11s) == :strike
+}
+
+test "a loop that has jammed the table is blamed for it without its leaks, but only while it's full" {
+  jammer = Case { ..slowed, shape: :spawning, strikes: 9, has_jammed: true }
+  expect jammer.verdict(Findings { ..jam, inner_cases: 0 }, 11s) == :condemn_for_room
+  expect jammer.verdict(Findings { ..jam, space: Space { slots: 1600, room: 1 } }, 11s) == :release
+}
