@@ -21,6 +21,7 @@ README.md gives the limits that the settled ones leave.
 12. The governor never ends a spared process.
 13. Every queued job starts once, in its turn, or the timeline says that it never did.
 14. No job is left waiting while there's room for it, which is a free ordinary slot.
+15. However the room changes, each of a slowed branch's queues lets through, in any second, at most three forks plus twice the highest pace of that second.
 
 ## Other rules
 - A fork takes 1 ms, and so does a new process's start. An exit frees its slot at once, so there are no zombies.
@@ -40,6 +41,7 @@ README.md gives the limits that the settled ones leave.
 - A branch that's slowed for starting children is taken for a loop of leaks if it's due for release, but is still asking at a full table, holds a 16th of it, and has three slowed or ended branches in it. For the rest of that slowing it gets a strike whenever it asks at a full table while it holds a 16th. One that holds half of the ordinary slots and has had no runaway in it is released instead, as it can then be slowed for the full table.
 - If many small or very slow families fill the table between them, nobody is blamed. The reserve still lets the owner in.
 - The slowed branches share a pace of a 32nd of the room each second, with at least one fork a second each. A branch's founder has a second queue, at the same pace.
+- A fork whose turn has come, but whose queue is at its limit, counts as delayed and asks again every half second. The limit is reckoned over the last 1.0 to 1.1 s, so a queue that's close to it may be held a little early.
 - A branch that's slowed for starting children only answers for its founder's forks. If half of it is orphans, it also answers for those of the founder's children of under 10 s, and their families.
 - A fork waits in the queue of the nearest branch around it that delays it. Even one that isn't delayed is kept out of the reserve, if it's in a slowed branch.
 - A runaway that was ended only counts for the nearest branch around it that was slowed at the time, and only until that's released or slowed anew.

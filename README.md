@@ -94,7 +94,7 @@ Every process founds a branch, which holds all its descendants. Each branch coun
 
 A *runaway* here is a branch that's slowed for copying itself, or was condemned.
 
-A slowed branch's forks wait their turn, at a pace that drops with the room. One that's slowed for starting children only delays the forks that it answers for, unless a runaway is in it or was ended in it. Those are its founder's, and its new children's if it leaves orphans, so a build's jobs run at full speed.
+A slowed branch's forks wait their turn, at a pace that drops with the room. However long they've waited, a queue lets through at most three forks in any second, plus twice the highest pace of that second. A branch that's slowed for starting children only delays the forks that it answers for, unless a runaway is in it or was ended in it. Those are its founder's, and its new children's if it leaves orphans, so a build's jobs run at full speed.
 
 A slowed branch is reviewed every second, and gets a strike if it has grown anyway, or is still forking at a full table. It's released once its growth has faded. A condemned branch's forks are denied while its processes are ended.
 
@@ -167,7 +167,7 @@ Apart from the rules for queued jobs, the proofs stop at the governor, and take 
 
 - The fading counts, and so each branch's growth and copies. In random runs, the recent counts in every notice are compared with exact decay, in a model that forgets no ancestor.
 - Who is slowed for copying itself or for starting children, at what pace, and when it's released. So are which forks are noted against a branch, that the largest with no spared process is the one that goes to make room, and that a full table is blamed on anyone at all.
-- That only a slowed branch's forks are delayed. Its pace isn't always kept, as REVIEWS.md shows.
+- That only a slowed branch's forks are delayed.
 - That a family is slowed for copying itself just the same whether or not its shell has exited, and that a fast leak of orphans is ended once it has filled the table. Nothing proves that a runaway is ever slowed.
 - That a shell, an editor and a build are left alone without a `spare`. These tests take who is innocent from the script, and run on generated machines that already have daemons:
   - Work that fits is never ended or short of room, however full the machine is.

@@ -87,6 +87,11 @@ pub fn fork_delay(room: Size, cases: Size) -> Duration {
   if room == 0 { 1s } else { min(32s * cases / room, 1s) }
 }
 
+// The most forks that a queue may let through in a second, which is three plus twice its pace.
+// Turns alone don't keep to this, since they may have been given out when there was more room, or
+// have come while there was none.
+pub fn fork_limit(room: Size, cases: Size) -> Int { 3 + max(2, room / (16 * cases)) }
+
 // Whether a member's fork is the kind that makes the branch grow. A spawning branch grows by its
 // founder's. But a founder that leaves orphans may be waiting for the new child that's about to
 // leave the next, and then only that child's family asks.
@@ -109,7 +114,6 @@ pub fn Case.book_turn(edit self, is_founder: Bool, now: Duration, delay: Duratio
   edit next_turn = @next_turns[Int(is_founder)]
   turn = max(now, next_turn)
   next_turn = turn + delay
-  @delayed += Int(turn > now)
   turn
 }
 
