@@ -1367,3 +1367,31 @@ test "a spared bomb slows down as the room runs out, though its turns were given
     }
   })
 }
+
+test "a bomb that runs commands between its copies is slowed once, and ended whole" with scenarios {
+  script = """
+    stop 24h; at 0s start bomb
+    program bomb; repeat 100; fork ls; wait; end; fork bomb; fork bomb; end
+    program ls; work 5ms; end
+    """
+
+  expected = """
+    1024 slots, 8 reserved for login. Ran for 333.009s, with at most 128 processes at once.
+
+    Timeline
+        3.009s  slowed bomb[1]: it's copying itself
+                  branch: bomb[1] (exited)
+                  evidence: 3010 recent births (58 of them copies), 2952 recent deaths; 61 alive, room for 955 more
+      332.009s  condemned bomb[1]: it kept growing while slowed, at 10 reviews
+                  evidence: 422 recent births (86 of them copies), 382 recent deaths; 128 alive, room for 888 more
+      332.025s  ended bomb[1]: 127 processes ended, 10,011 forks delayed and 38 denied
+
+    In condemned branches
+    program  started  finished  ended  running  mean run  forks  delayed  no room      waited
+    bomb         252       125    127        0  136.456s  13232    10011        0  18131.383s
+    ls         12821     12821      0        0    0.006s      0        0        0      0.000s
+
+    """
+
+  expect_report(script, expected)
+}
