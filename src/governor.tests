@@ -279,6 +279,11 @@ fn World.read_notices(edit self) {
         @times_kept += 1
       }
       :released | :emptied => {
+        // A copier's growth says nothing while its forks are being held back.
+        if notice.case.shape is :copying {
+          expect not @waiting.any(slot => @people[slot].line.has(pid))
+        }
+
         _ = @slowed_at.swap_remove(pid)
         _ = @slowed_for.swap_remove(pid)
         @closed.push(notice.case)
