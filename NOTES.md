@@ -46,6 +46,7 @@ README.md gives the limits that the settled ones leave.
 - A fork waits in the queue of the nearest branch around it that delays it. Even one that isn't delayed is kept out of the reserve, if it's in a slowed branch.
 - A runaway that was ended only counts for the nearest branch around it that was slowed at the time, and only until that's released or slowed anew.
 - Strikes needn't be consecutive. A branch isn't released within 10 s of one, unless it was slowed for a full table and there's room again.
+- A fork that was delayed keeps a copier from being released until it happens, is denied or its process is gone. It may be waiting in the queue of another branch, inside the copier or around it.
 - At most one branch is condemned to make room at each review: the largest that holds no spared process.
 - At most one branch for every 8 slots, and one more, can be slowed at once.
 - A process that's over 64 branches deep founds no branch, and is judged with its parent's.

@@ -96,7 +96,7 @@ A *runaway* here is a branch that's slowed for copying itself, or was condemned.
 
 A slowed branch's forks wait their turn, at a pace that drops with the room. However long they've waited, a queue lets through at most three forks in any second, plus twice the highest pace of that second. A branch that's slowed for starting children only delays the forks that it answers for, unless a runaway is in it or was ended in it. Those are its founder's, and its new children's if it leaves orphans, so a build's jobs run at full speed.
 
-A slowed branch is reviewed every second, and gets a strike if it has grown anyway, or is still forking at a full table. It's released once its growth has faded. A condemned branch's forks are denied while its processes are ended.
+A slowed branch is reviewed every second, and gets a strike if it has grown anyway, or is still forking at a full table. It's released once its growth has faded, but a copier isn't while any of its forks is waiting its turn. A condemned branch's forks are denied while its processes are ended.
 
 A branch that was slowed for a full table is condemned as `it kept asking for forks at a full table`. It's also released as soon as over an eighth of the ordinary slots is free, and then the reason is `the table has room again`, even if its growth has faded too. Any other branch is condemned as `it kept growing while slowed`, even if some of its strikes were only for asking at a full table.
 

@@ -110,7 +110,7 @@ fn World.fork(edit self, slot: Slot) {
     :denied => @denied += 1
   }
 
-  if answer is :born(_) { _ = @waiting.swap_remove(slot) }
+  if answer is :born(_) | :denied { _ = @waiting.swap_remove(slot) }
   if answer is :wait(_) and not @waiting.has(slot) {
     @waiting.add(slot)
     @delayed += 1
@@ -155,6 +155,11 @@ fn World.check_room(edit self, asker: Person, was_found: Bool) {
 fn World.check_tallies(self) {
   cases = @closed + @governor.cases[..@governor.open_cases]
   expect cases.sum(case => case.delayed) == @delayed
+  for case in @governor.cases[..@governor.open_cases] {
+    record = @governor.tree.at(case.branch)
+    expect record.waiting == @waiting.count(slot => @people[slot].line.has(record.founder.pid))
+  }
+
   expect cases.sum(case => case.denied) == @denied and cases.sum(case => case.ended) == @ended
 }
 
@@ -970,4 +975,23 @@ test "a branch's limit goes with it when another case is closed" {
   governor.close_case(0, :released, noon)
   expect first > 0 and members[6..].all(member => governor.fork(member, 2, noon) is :wait(_))
   expect governor.cases[0].delayed == 12 - first
+}
+
+test "a copier is kept slowed by a fork that waits in any queue inside it, until that's killed" {
+  is_in_inner_queue = each(true, false)
+  var governor = Governor(200, 1)
+  login = governor.log_in()
+  copier = governor.plant_family(1)
+  job = governor.plant(copier, program: 2)
+  if is_in_inner_queue { governor.slow(job, :spawning) }
+  governor.slow(copier, :copying)
+  :born(child) = governor.fork(job, 3, noon) else panic("the first turn is now")
+  governor.exit(child, noon)
+  expect governor.fork(job, 3, noon) is :wait(_)
+
+  governor.review(noon)
+  expect not governor.changed(:released).has(governor.home_of(copier))
+  expect governor.kill(login, BranchName { program: 2 }, noon) == 1
+  governor.review(noon)
+  expect governor.changed(:released) == [governor.home_of(copier)]
 }
