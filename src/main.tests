@@ -1395,3 +1395,35 @@ test "a bomb that runs commands between its copies is slowed once, and ended who
 
   expect_report(script, expected)
 }
+
+test "in a family over 64 deep, top shows that the deepest founder has exited" with scenarios {
+  script = """
+    stop 200s; at 0s start relay; at 140s login me
+    program relay; work 1s; fork relay; work 70s; end
+    program me; top; end
+    """
+
+  running = List.filled_by(62, i => "relay[{73 + i}]").join(" > ")
+  expect_timeline_end(script, [
+    "140.001s  top by me[141]: 72 alive, room for 944 more",
+    "programs: relay 71, me 1",
+    "relay[1] (exited) > relay[64] (exited) > {running}: 7 alive",
+  ])
+}
+
+// Each of the first 63 is another program, so that none is seen to copy itself.
+test "a branch line shows that a founder has exited, though its deep descendants run on"
+    with scenarios {
+  chain = List.filled_by(63, i => "program p{i + 1}; fork p{i + 2}; work 1h; end").join("; ")
+  script = """
+    stop 1s; at 0s start p1; {chain}
+    program p64; fork leak; end
+    program leak; repeat; fork idle; end; end
+    program idle; work 1h; end
+    """
+
+  with_tool(() => {
+    report = run_command("-", input: script.replace(";", "\n")).stdout
+    expect report.contains("slowed p64[64]") and report.contains("p63[63] > p64[64] (exited)\n")
+  })
+}
