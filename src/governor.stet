@@ -983,6 +983,10 @@ spec fn is_only_change(before: [Process?], after: [Process?], filled: Slot?) -> 
     and after == before.with_item_at(slot, after[slot])
 }
 
+pub spec fn Governor.is_running(self, pid: Int) -> Bool {
+  any held in @processes.slots { held is some(process) and process.pid == pid }
+}
+
 spec fn is_in_family(held: Process?, founder: Int) -> Bool {
   held is some(process) and process.line.has(founder)
 }

@@ -409,6 +409,13 @@ fn Machine.heed_governor(edit self) {
 }
 
 fn Machine.line_of(self, branch: Branch) -> List<Ancestor> {
+  // A founder is said to have exited exactly if no process has its pid.
+  claim if lineage.is_in_use(@governor.tree.records, branch) {
+    every ancestor in result {
+      ancestor.has_exited == not @governor.is_running(ancestor.founder.pid)
+    }
+  }
+
   if branch == lineage.kernel { return [] }
   record = @governor.tree.at(branch)
   @line_of(record.parent)

@@ -205,6 +205,26 @@ test "when the governor ends several processes at once, as many jobs start, and 
   expect history.innocent[2] == Tally { started: 504 }
 }
 
+type Lifetime = Int where 1 <= it <= 100
+type Age = Int where 1 <= it <= 200
+
+test "top shows a founder as exited exactly if its time is up, however deep its family is" (
+  lifetime: Lifetime,
+  age: Age,
+) {
+  history = simulate_text("""
+    slots 4096; stop {age + 1}s; at 0s start relay; at {age}500ms login owner
+    program relay; work 999ms; fork relay; work {lifetime * 1000 - 1}ms; end
+    program owner; top; end
+    """)
+
+  // The relay whose pid is n forks at n seconds, and exits a lifetime later.
+  [:listed(listing)] = outcomes(history) else panic("top ran")
+  for ancestor in listing.branches.flat_map(branch => branch.line) {
+    expect ancestor.has_exited == (ancestor.founder.pid + lifetime <= age)
+  }
+}
+
 type Second = Int where 0 <= it <= 30
 
 test "whatever the programs do, jobs start once each in their turn, and only wait at a full table" (
