@@ -22,6 +22,7 @@ README.md gives the limits that the settled ones leave.
 13. Every queued job starts once, in its turn, or the timeline says that it never did.
 14. No job is left waiting while there's room for it, which is a free ordinary slot.
 15. However the room changes, each of a slowed branch's queues lets through, in any second, at most three forks plus twice the highest pace of that second.
+16. A founder is shown as `(exited)` exactly when it's no longer running.
 
 ## Other rules
 - A fork takes 1 ms, and so does a new process's start. An exit frees its slot at once, so there are no zombies.

@@ -995,3 +995,12 @@ test "a copier is kept slowed by a fork that waits in any queue inside it, until
   governor.review(noon)
   expect governor.changed(:released) == [governor.home_of(copier)]
 }
+
+test "the children of a child that has exited are orphans, even if they're too deep for a branch" {
+  var governor = Governor(20, 1, max_depth: each(2, 64))
+  watchdog = governor.plant_family(1)
+  start = governor.plant_family(4, watchdog)
+  expect not governor.examine(governor.home_of(watchdog), :spawning, noon).leaves_orphans
+  governor.exit(start, noon)
+  expect governor.examine(governor.home_of(watchdog), :spawning, noon).leaves_orphans
+}

@@ -418,8 +418,7 @@ fn Machine.line_of(self, branch: Branch) -> List<Ancestor> {
 
   if branch == lineage.kernel { return [] }
   record = @governor.tree.at(branch)
-  @line_of(record.parent)
-    + [Ancestor { founder: record.founder, has_exited: record.residents == 0 }]
+  @line_of(record.parent) + [Ancestor { founder: record.founder, has_exited: record.has_exited }]
 }
 
 // Tallies the fork that a process was asking for, if any, whether or not it happened.
