@@ -10,6 +10,8 @@ import ./process_table { Process, ProcessTable, Role, Slot }
 // By asking again between reviews, a fork shows that it's still pressing, and learns of a release.
 const longest_wait = policy.review_interval / 2
 
+const new_meters = [Meter(); 2]
+
 // With `wait`, the process has to ask again at that time. Only a condemned process is denied.
 pub type Answer = born(Slot) | wait(until: Duration) | no_room | denied
 
@@ -154,7 +156,7 @@ pub fn Governor.new(slots: Size, reserved: Size, max_depth: Size = 64) -> Govern
     next_examined: List.filled(slots, 0s),
     victims: List<Int?>.filled(slots, none),
     cases: List.filled(max_cases, case),
-    meters: List.filled(max_cases, [Meter(); 2]),
+    meters: List.filled(max_cases, new_meters),
     outbox: List.filled(max_cases, notice),
   }
 }
@@ -869,7 +871,7 @@ fn Governor.open_case(edit self, branch: Branch, shape: Shape, now: Duration) {
   peak = @examine(branch, shape, now).size
   @cases[index] = Case { branch, shape, peak, last_pressed: now, delayed }
   if pin is none {
-    @meters[index] = [Meter(); 2]
+    @meters[index] = new_meters
     @tree.pin(branch, index)
     @open_cases += 1
   }
