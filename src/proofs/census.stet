@@ -18,11 +18,38 @@ spec fn are_residents_counted(slots: [Process?], records: [Record]) -> Bool {
   every b in 1..records.size { records[b].residents == residents_of(slots, b) }
 }
 
+// A founder that's running has one slot, and lives in its own record.
+spec fn are_exits_marked(slots: [Process?], records: [Record]) -> Bool {
+  (every b in 0..records.size {
+    if records[b].is_linked {
+      with_pid(slots, records[b].founder.pid) == Int(not records[b].has_exited)
+    }
+  })
+    and every held in slots {
+      every b in 0..records.size {
+        if held is some(process)
+            and records[b].is_linked
+            and records[b].founder.pid == process.pid {
+          process.home == b
+        }
+      }
+    }
+}
+
+proof fn pids_after(before: [Process?], slot: Int, held: Process?) {
+  require 0 <= slot < before.size
+
+  claim every pid: Int {
+    with_pid(before.with_item_at(slot, held), pid)
+      == with_pid(before, pid) + Int(has_pid(held, pid)) - Int(has_pid(before[slot], pid))
+  }
+}
+
 // So the next pid is in nobody's line.
 spec fn are_pids_spent(slots: [Process?], records: [Record], last_pid: Int) -> Bool {
   (every held in slots {
     if held is some(process) {
-      every pid in process.line { pid <= last_pid }
+      process.pid <= last_pid and every pid in process.line { pid <= last_pid }
     }
   })
     and every b in 0..records.size {
@@ -43,6 +70,14 @@ spec fn are_pinned(cases: [Case], open: Int, records: [Record]) -> Bool {
     }
 }
 
+spec fn are_runaways_marked(cases: [Case], open: Int, records: [Record]) -> Bool {
+  open <= cases.size and every i in 0..open {
+    cases[i].branch < records.size
+      and records[cases[i].branch].is_runaway
+        == (cases[i].shape is :copying or cases[i].is_condemned)
+  }
+}
+
 spec fn condemned_count(cases: [Case], open: Int) -> Int {
   require 0 <= open <= cases.size
 
@@ -58,6 +93,7 @@ proof fn none_is_condemned(cases: [Case], open: Int) {
 spec fn are_same_cases(before: [Case], after: [Case]) -> Bool {
   after.size == before.size and every i in 0..after.size {
     after[i].branch == before[i].branch
+      and after[i].shape == before[i].shape
       and after[i].is_condemned == before[i].is_condemned
       and after[i].strikes == before[i].strikes
       and after[i].inner_cases_ended == before[i].inner_cases_ended
@@ -101,10 +137,10 @@ proof fn spared_after(before: [Process?], slot: Int, held: Process?) {
 
 proof fn newborn_has_no_family(slots: [Process?], pid: Int) {
   require every held in slots {
-    if held is some(process) { not process.line.has(pid) }
+    if held is some(process) { process.pid != pid and not process.line.has(pid) }
   }
 
-  claim family_size(slots, pid) == 0 and spared_in(slots, pid) == 0
+  claim family_size(slots, pid) == 0 and spared_in(slots, pid) == 0 and with_pid(slots, pid) == 0
 }
 
 proof fn families_after(before: [Process?], slot: Int, held: Process?, reserved: Int) {

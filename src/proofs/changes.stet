@@ -44,6 +44,8 @@ pub spec fn Record.is_newborn(self, child: Founder, ancestors: [Int], is_ordinar
     and @slots == Int(is_ordinary)
     and @spared == 0
     and @pin is none
+    and not @has_exited
+    and not @is_runaway
 }
 
 spec fn is_only_new(before: [Record], after: [Record], own: Branch) -> Bool {
@@ -102,6 +104,15 @@ pub spec fn is_sparing(before: [Record], after: [Record], home: Branch, change: 
     }
 }
 
+// Nobody has come or gone, and no pin has changed, though marks may have.
+pub spec fn has_same_members(before: [Record], after: [Record]) -> Bool {
+  has_same_shape(before, after) and every b in 0..after.size {
+    after[b].residents == before[b].residents
+      and after[b].pin == before[b].pin
+      and (not after[b].is_linked or after[b].has_gained(before[b], 0, false))
+  }
+}
+
 // Records may have been dropped, but each that's left stands for the same branch.
 pub spec fn has_no_new_branch(before: [Record], after: [Record]) -> Bool {
   after.size == before.size and every b in 0..after.size {
@@ -110,7 +121,7 @@ pub spec fn has_no_new_branch(before: [Record], after: [Record]) -> Bool {
 }
 
 pub spec fn Record.is_same_branch(self, before: Record) -> Bool {
-  @founder == before.founder and @line == before.line
+  @founder == before.founder and @line == before.line and @has_marks_of(before)
 }
 
 pub spec fn Record.has_gained(self, before: Record, members: Int, are_ordinary: Bool) -> Bool {

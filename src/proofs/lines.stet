@@ -123,6 +123,7 @@ spec fn is_counted_up_to(
   slots: Int,
   pins: Int,
   spared: Int,
+  runaways: Int,
 ) -> Bool {
   has_same_shape(before, after)
     and has_same_holders(before, after)
@@ -137,6 +138,7 @@ spec fn is_counted_up_to(
           and after[b].slots == before[b].slots + (if is_done { slots } else { 0 })
           and after[b].pins == before[b].pins + (if is_done { pins } else { 0 })
           and after[b].spared == before[b].spared + (if is_done { spared } else { 0 })
+          and after[b].runaways == before[b].runaways + (if is_done { runaways } else { 0 })
       }
     }
 }

@@ -1,4 +1,4 @@
-// What a record's count of pins stands for.
+// What a record's counts of pins and of runaways stand for.
 part of lineage
 
 // How many pinned records were founded by `pid` or its descendants.
@@ -6,11 +6,44 @@ pub spec fn pins_under(records: [Record], pid: Int) -> Int {
   records.count(record => record.pin is not none and record.line.has(pid))
 }
 
+spec fn runaways_under(records: [Record], pid: Int) -> Int {
+  records.count(record => record.is_runaway and record.line.has(pid))
+}
+
 spec fn are_pins_counted(records: [Record]) -> Bool {
   every b in 0..records.size {
     if records[b].is_linked {
       records[b].pins == pins_under(records, records[b].founder.pid)
     }
+  }
+}
+
+spec fn are_runaways_counted(records: [Record]) -> Bool {
+  every b in 0..records.size {
+    if records[b].is_linked {
+      records[b].runaways == runaways_under(records, records[b].founder.pid)
+    }
+  }
+}
+
+spec fn are_runaways_pinned(records: [Record]) -> Bool {
+  every b in 0..records.size {
+    if records[b].is_runaway { records[b].pin is not none }
+  }
+}
+
+// Every record but one is a runaway or not as it was, and has the same line if it is.
+proof fn runaways_after(before: [Record], after: [Record], changed: Int) {
+  require 0 <= changed < after.size, after.size == before.size
+  require every b in 0..after.size {
+    (b == changed or after[b].is_runaway == before[b].is_runaway)
+      and (after[b].line == before[b].line or not (after[b].is_runaway or before[b].is_runaway))
+  }
+
+  spec change = Int(after[changed].is_runaway) - Int(before[changed].is_runaway)
+  claim every pid: Int {
+    runaways_under(after, pid)
+      == runaways_under(before, pid) + if before[changed].line.has(pid) { change } else { 0 }
   }
 }
 
@@ -39,6 +72,7 @@ proof fn newborn_has_no_pins(records: [Record], is_taken: [Bool], pid: Int) {
   }
 
   claim pins_under(records, pid) == 0
+  claim if are_runaways_pinned(records) { runaways_under(records, pid) == 0 }
 }
 
 // Whether a record's founder descends from `pid`, and isn't that process itself.
@@ -58,6 +92,7 @@ pub proof fn pins_apart_from_own(tree: Lineage, branch: Branch) {
   spec records = tree.records
   spec pid = records[branch].founder.pid
   claim pins_below(records, pid) == records[branch].pins - Int(records[branch].pin is not none)
+  claim runaways_below(records, pid) == records[branch].runaways - Int(records[branch].is_runaway)
 
   walk_up(tree, branch)
 }

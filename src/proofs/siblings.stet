@@ -91,6 +91,8 @@ spec fn Record.has_contents_of(self, other: Record) -> Bool {
     and @halves == other.halves
     and @pin == other.pin
     and @pins == other.pins
+    and @runaways == other.runaways
+    and @has_marks_of(other)
 }
 
 spec fn Record.has_place_of(self, other: Record) -> Bool {

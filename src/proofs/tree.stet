@@ -35,8 +35,14 @@ spec fn has_same_shape(before: [Record], after: [Record]) -> Bool {
 
 spec fn has_same_holders(before: [Record], after: [Record]) -> Bool {
   after.size == before.size and every b in 0..after.size {
-    after[b].residents == before[b].residents and after[b].pin == before[b].pin
+    after[b].residents == before[b].residents
+      and after[b].pin == before[b].pin
+      and after[b].has_marks_of(before[b])
   }
+}
+
+pub spec fn Record.has_marks_of(self, other: Record) -> Bool {
+  @has_exited == other.has_exited and @is_runaway == other.is_runaway
 }
 
 // Some records may have been dropped, and the rest say what they did.
