@@ -91,7 +91,12 @@ pub fn fork_delay(room: Size, cases: Size) -> Duration {
 // The most forks that a queue may let through in a second, which is three plus twice its pace.
 // Turns alone don't keep to this, since they may have been given out when there was more room, or
 // have come while there was none.
-pub fn fork_limit(room: Size, cases: Size) -> Int { 3 + max(2, room / (16 * cases)) }
+pub fn fork_limit(room: Size, cases: Size) -> Int {
+  // The pace is a fork a second, or its share of a 32nd of the room if that's more.
+  claim result >= 5 and (result <= 3 + 2 * 1 or (result - 3) * 32 * cases <= 2 * room)
+
+  3 + max(2, room / (16 * cases))
+}
 
 // Whether a member's fork is the kind that makes the branch grow. A spawning branch grows by its
 // founder's. But a founder that leaves orphans may be waiting for the new child that's about to
