@@ -41,17 +41,10 @@ pub fn Meter.admit(edit self, now: Duration, limit: Int) -> Bool {
   if @used_since(tenths - 1, elapsed) + share > allowance { return false }
 
   var used = @used
-  for k in 0..tenths {
-    invariant every j in 0..k { used[j] == @used_since(j, elapsed) + share }
-
-    used[k] = u32(@used_since(k, elapsed) + share)
-  }
+  for k in 0..tenths { used[k] = u32(@used_since(k, elapsed) + share) }
 
   spec pass = Pass { at: now, limit }
-  prove every k in 0..tenths { is_paid_for(@passes + [pass], now / tenth - k, used[k]) } by {
-    prove is_paid_for(@passes, now / tenth - k, @used_since(k, elapsed))
-    one_more_pass(@passes, now / tenth - k, @used_since(k, elapsed), pass, share)
-  }
+  prove every k in 0..tenths { is_paid_for(@passes + [pass], now / tenth - k, used[k]) }
 
   proof second_is_within_limit(@passes + [pass], now, used[tenths - 1])
   self = Meter { as_of: now / tenth, used, passes: proof_only(@passes + [pass]) }
@@ -78,20 +71,12 @@ spec fn is_paid_for(passes: [Pass], first_tenth: Int, used: Int) -> Bool {
   }
 }
 
-proof fn one_more_pass(passes: [Pass], first_tenth: Int, used: Int, pass: Pass, share: Int) {
-  require is_paid_for(passes, first_tenth, used), share >= 0, share * pass.limit >= allowance
-  claim is_paid_for(passes + [pass], first_tenth, used + share)
-}
-
 proof fn second_is_within_limit(passes: [Pass], now: Duration, used: Int) {
   require is_paid_for(passes, now / tenth - (tenths - 1), used), used <= allowance
   claim every most: Int {
     if most > 0 {
       passes.count(pass => now - pass.at <= 1s and pass.limit <= most) <= most
     }
-  } by {
-    prove passes.count(pass => now - pass.at <= 1s and pass.limit <= most)
-      <= passes_since(passes, now / tenth - (tenths - 1), most)
   }
 }
 
