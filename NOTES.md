@@ -1,8 +1,7 @@
 # Notes
 
 ## Open questions
-- Should a waiting job take a reserved slot that's given up? The ticket says "the very next slot that any process gives up", but a job is an ordinary process, so I kept rule 1. It goes on waiting for an ordinary slot.
-- Should a table that's kept full by queued jobs count against a slowed build? I took it that it does, since a job is "like any process from a `start`". But jobs go ahead of forks, so a long queue can get a build ended that would have fitted by itself, which strains rule 5. On 32 slots, 160 jobs of 1 s did that to a build of 20 at a time, which survived when they were `start`s.
+- May slowed branches that aren't runaways count against the branch around them at a full table? The ticket says that only runaways count toward the three, and also that a loop that starts leaks is still ended whole. But such a loop's leaks can fill the table before any is ended, and then it would be released for good. So I kept rule 8 for while there's room, and added the rule below for a loop of leaks. Its price is that a build with three slowed sub-builds can be ended whole at a full table.
 
 README.md gives the limits that the settled ones leave.
 

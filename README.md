@@ -92,11 +92,11 @@ Every process founds a branch, which holds all its descendants. Each branch coun
 | **Its founder keeps starting children:** its growth is a quarter of the room, leaving out large or old children, who answer for themselves. | a review finds no ordinary slot free and it holds a 16th of them, or three runaways are in it or were ended in it |
 | **The table is full,** it's the smallest branch that holds half of the ordinary slots, and one of its own members asks for a fork. In the last hours it has to have grown by a quarter of them itself, rounded down, and it or a branch around it by half. | the table stays full |
 
-A *runaway* here is a branch that's slowed for copying itself, or was condemned.
+In these rules, a *runaway* is a branch that's slowed for copying itself, or was condemned. A slowed build isn't one.
 
 A slowed branch's forks wait their turn, at a pace that drops with the room. However long they've waited, a queue lets through at most three forks in any second, plus twice the highest pace of that second. A branch that's slowed for starting children only delays the forks that it answers for, unless a runaway is in it or was ended in it. Those are its founder's, and its new children's if it leaves orphans, so a build's jobs run at full speed.
 
-A slowed branch is reviewed every second, and gets a strike if it has grown anyway, or is still forking at a full table. It's released once its growth has faded, but a copier isn't while any of its forks is waiting its turn. A condemned branch's forks are denied while its processes are ended.
+A slowed branch is reviewed every second, and gets a strike if it has grown anyway, or is still forking at a full table. It's released once its growth has faded, but a copier isn't while any of its forks is waiting its turn, and a loop whose leaks have filled the table may be kept slowed until it's ended (NOTES.md has the rule). A condemned branch's forks are denied while its processes are ended.
 
 A branch that was slowed for a full table is condemned as `it kept asking for forks at a full table`. It's also released as soon as over an eighth of the ordinary slots is free, and then the reason is `the table has room again`, even if its growth has faded too. Any other branch is condemned as `it kept growing while slowed`, even if some of its strikes were only for asking at a full table.
 
@@ -104,7 +104,7 @@ When no ordinary slot is free, a login takes a reserved one. So may its descenda
 
 A fork from outside the branch that's to blame for a full table just finds no room, and is tried again for as long as the table stays full. So does every fork if nobody is to blame, as when the smallest branch that holds half stopped growing hours ago.
 
-A fork looks at no more than 64 ancestors. It may also look at its process's children, but the more there are, the less often it does. A command looks at every process and its ancestors. A run that fills the table takes about 300 bytes a slot, or 500 if a kill names millions of branches. A build of four million forks is simulated in under two seconds, a bomb on the largest table in about half a minute, and a leak that fills that table in about two minutes. Queuing a job for each of its slots takes about half a minute and 5 GB.
+A fork looks at no more than 64 ancestors. It may also look at its process's children, but the more there are, the less often it does. A command looks at every process and its ancestors. A run that fills the table takes about 300 bytes a slot, or 500 if a kill names millions of branches. A build of four million forks is simulated in under two seconds, a bomb on the largest table in about half a minute, and a leak that fills that table in about two minutes. Queuing a job for each of its slots takes about half a minute and 5 GB. A table that stays full for hours takes minutes to simulate, since every fork that finds no room is tried ten times a second.
 
 ## What it can't tell apart
 
@@ -116,11 +116,15 @@ A fork looks at no more than 64 ancestors. It may also look at its process's chi
 - A bomb that's too slow to be seen copying itself loses only a part each time that it fills the table, and the rest grows back. On 64 slots, one that doubles every 5 to 10 minutes goes on like that all day.
 - When a runaway fills the table, a slowed build that holds a 16th of it may be ended first, even before a far larger slow leak. To the governor that looks just like a small leak beside an init with hundreds of daemons.
 - A long queue keeps the table full until it's empty, and the governor can't tell that from any other full table. So a slowed build that holds a 16th of it may be ended then, even one that would have fitted by itself. A `spare` prevents that.
+- Queued jobs that each need a child can come to hold every slot, and stay stuck. Jobs go ahead of forks, and nobody is blamed.
+- A build that's still starting jobs at a full table, with three slowed sub-builds in it, can be taken for a loop that starts leaks, and ended whole.
 - An init that's still starting daemons when the table fills can be taken for a leak of orphans, and ended with them.
 - If a runaway fills the table without holding half, the shell that started it may be blamed instead, and ended with it. Blame is settled when a branch is slowed, so the shell isn't let off if the runaway comes to hold half afterwards.
-- A loop that starts a bomb every few seconds may never be slowed itself. Then only its bombs are ended, one after another. On a small table that can keep everyone else short of room for as long as the loop runs.
+- A loop that starts a bomb or a leak every few seconds may never be slowed itself, or not for long. Then only what it starts is ended, one after another. That can keep everyone else short of room for as long as the loop runs.
+- A loop that starts leaks isn't ended if it fills the table without holding half, while they're still too small to be slowed. That takes a small or crowded table, which then stays full.
 - A runaway that's spared, or whose blame falls on a shell with a spared process in it, is slowed but never ended. It can keep the table full until the owner kills it.
 - A copy is a descendant that runs the same program. That wouldn't tell a real recursive make from a bomb.
+- A daemon that restarts itself counts as a copier too, and can be ended for its jobs' growth.
 
 ## What's proved
 
@@ -145,12 +149,17 @@ These rules are proved against every process's true ancestry, whoever has exited
 
 **Strikes and blame**
 
-These go by the governor's own notes on a branch: why it was slowed, when it last asked for a fork, its peak size and its growth. That those notes are right is only tested, so nothing proves that a build is never taken for a bomb.
+These go by the governor's own notes on a branch: why it was slowed, when it last asked for a fork, whether one is waiting, its peak size and its growth. That those notes are right is only tested, so nothing proves that a build is never taken for a bomb.
 - A branch is only condemned at a review, once it's slowed and has ten strikes.
 - A review gives a branch one strike at most. It has to have asked for a fork in the last second, and be larger than its peak or find the table full.
 - A branch that was slowed for copying itself and has nine strikes is always condemned at a review if it asked in the last second and is larger than its peak, unless it holds a spared process.
+- A review's verdict on a branch that was slowed for copying itself is never to release it while one of its forks is waiting.
 - Any other branch is only condemned if three runaways are in it or were ended in it, or if no ordinary slot is free and it holds a 16th of them. These are true counts, and a branch that was killed without being condemned doesn't count as ended.
 - A branch is only slowed for a full table if no ordinary slot is free, it holds half of them, and no recorded branch inside it does. Its growth in the last hours also has to be at least a quarter of them, rounded down, and at least 8.
+
+**Pace and exits**
+- No second has more forks through a queue's meter than three plus twice the highest pace that the meter was given in it. That each delayed fork goes through the right meter, at the true pace, is only tested.
+- The line of ancestors that's made for a recorded branch marks a founder as exited exactly if no process has its pid. Printing that as `(exited)` is only tested.
 
 **Memory**
 - The governor allocates no memory after it's created, even to kill or spare. `top` isn't part of it, and does allocate.
@@ -161,16 +170,18 @@ These go by the governor's own notes on a branch: why it was slowed, when it las
 - No job is left waiting while an ordinary slot is free, so no fork, start or login takes one ahead of it.
 - Each job that waits is recorded once, in its turn, as started or as never getting a slot.
 
-Apart from the rules for queued jobs, the proofs stop at the governor, and take on trust what the simulated machine tells it. They don't rule out a crash: it's checked at run time that no count overflows, that the clock doesn't go back, and that a slot which forks or exits is in use. The claims are in src/governor.stet, src/lineage.stet, src/machine.stet, src/policy.stet and src/process_table.stet, and src/proofs/ has their terms and lemmas.
+Apart from the rules for queued jobs, the proofs stop at the governor, and take on trust what the simulated machine tells it. They don't rule out a crash: it's checked at run time that no count overflows, that the clock doesn't go back, and that a slot which forks or exits is in use. The claims are in src/governor.stet, src/lineage.stet, src/machine.stet, src/meter.stet, src/policy.stet and src/process_table.stet, and src/proofs/ has their terms and lemmas.
 
 ## What's only tested
 
 - The fading counts, and so each branch's growth and copies. In random runs, the recent counts in every notice are compared with exact decay, in a model that forgets no ancestor.
 - Who is slowed for copying itself or for starting children, at what pace, and when it's released. So are which forks are noted against a branch, that the largest with no spared process is the one that goes to make room, and that a full table is blamed on anyone at all.
-- That only a slowed branch's forks are delayed.
+- That only a slowed branch's forks are delayed, and in a slowed build only those that it answers for. A slowed family's forks are counted in every second of runs in which the room comes and goes.
+- That a build finishes if it fits: one whose jobs run commands or pipelines, on a table a quarter larger than it needs when it's left alone, and one of sub-builds, with a slot for each process.
+- That a bomb that runs commands between its copies is ended whole before it has half of the table, and that a fast loop that starts leaks or bombs is ended whole.
 - That a family is slowed for copying itself just the same whether or not its shell has exited, and that a fast leak of orphans is ended once it has filled the table. Nothing proves that a runaway is ever slowed.
 - That a shell, an editor and a build are left alone without a `spare`. These tests take who is innocent from the script, and run on generated machines that already have daemons:
-  - Work that fits is never ended or short of room, however full the machine is.
+  - Work that fits is never ended or short of room, however full the machine is. Its build is a make that limits its jobs.
   - If innocent work needs under half of the table, none of eight kinds of runaway takes the shell or the editor with it, nor a build that needs under a 16th.
   - However crowded the machine is, innocent work is only ended when the table is full.
 - What `top` lists and who may use it, when a `kept` line is printed, and how the tables count a kill.
