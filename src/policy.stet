@@ -45,8 +45,8 @@ pub data Case {
   inner_cases_ended: Int = 0,
   is_condemned: Bool = false,
   was_reprieved: Bool = false,
-  has_jammed: Bool = false,
-  delayed: Int = 0,  // How many forks have had to wait.
+  has_jammed: Bool = false,  // It has been taken for a loop that starts leaks.
+  delayed: Int = 0,          // How many forks have had to wait.
   denied: Int = 0,
   ended: Int = 0,
 }
