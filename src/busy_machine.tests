@@ -188,6 +188,24 @@ test "if innocent work needs under half of the table, a runaway is ended and the
   expect is_build_ended or result.has_finished_build(home)
 }
 
+test "a shell isn't taken for a loop that starts leaks, though it has a loop of bombs in it" {
+  home = Home {
+    daemons: 0,
+    daemon_pace: :slow,
+    age: :ancient,
+    is_shell_under_init: false,
+    command_pace: :quick,
+    width: 5,
+    job: :medium,
+    build_delay: 5,
+    runaway_delay: 5,
+    seed: 2,
+  }
+
+  result = home.run(2 * home.demand() + 4, :bomb_starter)
+  expect result.has_ended_runaway_in_time() and result.has_finished_session()
+}
+
 test "on a crowded machine, innocent work is only ended to make room in a full table" (
   home: Home,
   runaway: Runaway,
