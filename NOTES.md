@@ -1,7 +1,7 @@
 # Notes
 
 ## Open questions
-- May slowed branches that aren't runaways count against the branch around them at a full table? The ticket says that only runaways count toward the three, and also that a loop that starts leaks is still ended whole. But such a loop's leaks can fill the table before any is ended, and then it would be released for good. So I kept rule 8 for while there's room, and added the rule below for a loop of leaks. Its price is that a build with three slowed sub-builds can be ended whole at a full table.
+- May slowed branches that aren't runaways count against the branch around them at a full table? The ticket says that only runaways count toward the three, and also that a loop that starts leaks is still ended whole. But such a loop's leaks can fill the table before any is ended, and then it would be released for good. So I kept rule 8 for while there's room, and added the rule below for a loop of leaks. Its price is that a build with several small, slowed sub-builds can be ended whole at a full table.
 
 README.md gives the limits that the settled ones leave.
 
@@ -38,7 +38,7 @@ README.md gives the limits that the settled ones leave.
 - A child answers for its own growth once it's 10 s old, or has a quarter of its parent's branch or half of that branch's growth. So beside a runaway, a small new build can get its shell slowed for a few seconds.
 - Once a founder has been cleared of starting too many children, it isn't looked at again for a millisecond for each thousand that it has.
 - While a branch, or one in it, is slowed, it isn't blamed for a full table, and what it took isn't held against the branches in it. The next line is the exception.
-- A branch that's slowed for starting children is taken for a loop of leaks if it's due for release, but is still asking at a full table, holds a 16th of it, and has three slowed or ended branches in it. For the rest of that slowing it gets a strike whenever it asks at a full table while it holds a 16th. One that holds half of the ordinary slots and has had no runaway in it is released instead, as it can then be slowed for the full table.
+- A branch that's slowed for starting children is taken for a loop of leaks if it's due for release, but is still asking at a full table with three slowed or ended branches in it. For the rest of that slowing it gets a strike whenever it asks at a full table. Neither happens while it holds under a 16th of the ordinary slots, has a runaway in it, or has a quarter of itself in one child. One that holds half and has had nothing ended in it is released instead, as it can then be slowed for the full table.
 - If many small or very slow families fill the table between them, nobody is blamed. The reserve still lets the owner in.
 - The slowed branches share a pace of a 32nd of the room each second, with at least one fork a second each. A branch's founder has a second queue, at the same pace.
 - A fork whose turn has come, but whose queue is at its limit, counts as delayed and asks again every half second. The limit is reckoned over the last 1.0 to 1.1 s, so a queue that's close to it may be held a little early.

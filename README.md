@@ -117,7 +117,7 @@ A fork looks at no more than 64 ancestors. It may also look at its process's chi
 - When a runaway fills the table, a slowed build that holds a 16th of it may be ended first, even before a far larger slow leak. To the governor that looks just like a small leak beside an init with hundreds of daemons.
 - A long queue keeps the table full until it's empty, and the governor can't tell that from any other full table. So a slowed build that holds a 16th of it may be ended then, even one that would have fitted by itself. A `spare` prevents that.
 - Queued jobs that each need a child can come to hold every slot, and stay stuck. Jobs go ahead of forks, and nobody is blamed.
-- A build that's still starting jobs at a full table, with three slowed sub-builds in it, can be taken for a loop that starts leaks, and ended whole.
+- A build that's still starting jobs at a full table, with several small, slowed sub-builds in it, can be taken for a loop that starts leaks, and ended whole.
 - An init that's still starting daemons when the table fills can be taken for a leak of orphans, and ended with them.
 - If a runaway fills the table without holding half, the shell that started it may be blamed instead, and ended with it. Blame is settled when a branch is slowed, so the shell isn't let off if the runaway comes to hold half afterwards.
 - A loop that starts a bomb or a leak every few seconds may never be slowed itself, or not for long. Then only what it starts is ended, one after another. That can keep everyone else short of room for as long as the loop runs.

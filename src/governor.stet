@@ -841,14 +841,16 @@ fn Governor.examine(self, branch: Branch, shape: Shape, now: Duration) -> Findin
   record = @tree.at(branch)
   counts = record.counts.read(tick)
   total = if shape is :spreading { counts.long_growth } else { counts.growth }
-  var growth = total, size = Int(record.live), orphans = 0
+  var growth = total, size = Int(record.live), orphans = 0, has_large_child = false
   if shape is :spawning {
     // A large or an old child answers for its own growth, as a build does to the shell that started
     // it.
     @tree.each_child(branch, child => {
       part = child.counts.read(tick).growth
-      is_large = Int(child.live) * 4 >= record.live or part * 2 >= total
+      has_quarter = Int(child.live) * 4 >= record.live
+      is_large = has_quarter or part * 2 >= total
       if is_large or not fading.is_within_half_life(child.founded, tick) { growth -= part }
+      if has_quarter { has_large_child = true }
       if child.has_exited { orphans += child.live }
     })
 
@@ -861,6 +863,7 @@ fn Governor.examine(self, branch: Branch, shape: Shape, now: Duration) -> Findin
     live: record.live,
     held: record.slots,
     leaves_orphans: orphans * 2 >= record.live,
+    has_large_child,
     holds_spared: record.spared > 0,
     has_waiting_fork: record.waiting > 0,
     inner_cases: record.pins - u32(record.pin is not none),

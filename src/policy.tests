@@ -125,7 +125,14 @@ test "a loop that's still asking isn't released at a full table, if nothing else
   expect starter.verdict(Findings { ..jam, inner_cases: 2 }, 11s) == :release
   expect starter.verdict(Findings { ..jam, held: 99 }, 11s) == :release
   expect starter.verdict(Findings { ..jam, held: 800 }, 11s) == :release
-  expect starter.verdict(Findings { ..jam, held: 800, inner_runaways: 1 }, 11s) == :strike
+  expect Case { ..starter, inner_cases_ended: 1 }.verdict(Findings { ..jam, held: 800 }, 11s)
+    == :strike
+}
+
+test "a branch isn't taken for a loop of leaks while a large child or a runaway could go instead" {
+  shell = Case { ..slowed, shape: :spawning, has_jammed: each(true, false) }
+  found = each(Findings { ..jam, has_large_child: true }, Findings { ..jam, inner_runaways: 1 })
+  expect shell.verdict(found, 11s) == :release
 }
 
 test "a loop that has jammed the table is blamed for it without its leaks, but only while it's full" {
