@@ -494,19 +494,13 @@ fn Governor.review_case(edit self, index: Size, now: Duration) -> Verdict {
 
   claim if result is :condemn_for_room { @is_in_the_way(own, now) }
 
-  Case { branch, shape, .. } = @cases[index]
+  Case { branch, shape, was_reprieved, .. } = @cases[index]
   found = @examine(branch, shape, now)
-  verdict = @cases[index].verdict(found, now)
-  if @cases[index].is_jamming(found, now) { @cases[index].has_jammed = true }
-  @cases[index].peak = max(@cases[index].peak, found.size)
-  @cases[index].leaves_orphans = found.leaves_orphans
-  if verdict is :strike | :reprieve | :condemn | :condemn_for_room { @cases[index].add_strike(now) }
+  verdict = @cases[index].review(found, now)
   match verdict {
     :condemn => @condemn(index, now)
     :release => @close_case(index, :released, now)
-    :reprieve => if not replace(edit @cases[index].was_reprieved, true) {
-      @announce(:kept, index, now)
-    }
+    :reprieve => if not was_reprieved { @announce(:kept, index, now) }
     :keep | :strike | :condemn_for_room => {}
   }
 
@@ -896,7 +890,7 @@ fn Governor.open_case(edit self, branch: Branch, shape: Shape, now: Duration) {
     @open_cases += 1
   }
 
-  @tree.set_runaway(branch, shape is :copying)
+  @tree.set_runaway(branch, @cases[index].is_runaway())
   @announce(:slowed, index, now)
 }
 
@@ -920,7 +914,7 @@ fn Governor.condemn(edit self, index: Size, now: Duration) {
   @condemned_cases += 1
   @condemned = proof_only(@condemned + [@tree.records[@cases[index].branch].founder.pid])
   proof lineage.founders_differ(@tree, @cases[index].branch)
-  @tree.set_runaway(@cases[index].branch, true)
+  @tree.set_runaway(@cases[index].branch, @cases[index].is_runaway())
   @announce(:condemned, index, now)
 }
 
@@ -962,7 +956,7 @@ fn Governor.close_case(edit self, index: Size, change: Change, now: Duration) {
   if @cases[index].is_condemned {
     parent = @tree.at(@cases[index].branch).parent
     proof lineage.walk_up(@tree, closed)
-    if @nearest_case(parent, _ => true) is some(outer) { @cases[outer].inner_cases_ended += 1 }
+    if @nearest_case(parent, _ => true) is some(outer) { @cases[outer].runaways_ended += 1 }
     @ended = proof_only(@ended + [@tree.records[closed]])
     proof lineage.founders_differ(@tree, closed)
     @condemned_cases -= 1

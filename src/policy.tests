@@ -24,8 +24,11 @@ const growing = Findings {
   space: Space { slots: 1600, room: 800 },
 }
 
+// Reviews a copy, so that one case can be tried on several findings.
+fn Case.trial_review(take self, found: Findings, now: Duration) -> Verdict { @review(found, now) }
+
 fn copying_verdict(size: Int, growth: Int, room: Size, now: Duration) -> Verdict {
-  slowed.verdict(Findings { ..growing, size, growth, space: Space { slots: 1600, room } }, now)
+  slowed.trial_review(Findings { ..growing, size, growth, space: Space { slots: 1600, room } }, now)
 }
 
 test copying_verdict {
@@ -38,18 +41,18 @@ test copying_verdict {
 }
 
 test "the tenth strike condemns a self-copying branch" {
-  expect Case { ..slowed, strikes: 8 }.verdict(growing, 11s) == :strike
-  expect Case { ..slowed, strikes: 9 }.verdict(growing, 11s) == :condemn
+  expect Case { ..slowed, strikes: 8 }.trial_review(growing, 11s) == :strike
+  expect Case { ..slowed, strikes: 9 }.trial_review(growing, 11s) == :condemn
 }
 
 test "a branch isn't released until ten seconds after its last strike" {
   faded = Findings { ..growing, size: 100, growth: 0 }
   struck = Case { ..slowed, strikes: 1, last_strike: 10s }
-  expect struck.verdict(faded, 19s) == :keep and struck.verdict(faded, 20s) == :release
+  expect struck.trial_review(faded, 19s) == :keep and struck.trial_review(faded, 20s) == :release
 }
 
 fn tenth_spawning_verdict(held: Int, growth: Int, room: Size) -> Verdict {
-  Case { ..slowed, shape: :spawning, strikes: 9 }.verdict(
+  Case { ..slowed, shape: :spawning, strikes: 9 }.trial_review(
     Findings { ..growing, held, growth, space: Space { slots: 1600, room } },
     11s,
   )
@@ -72,7 +75,7 @@ test "turns are spaced out, and aren't saved up" {
 }
 
 fn verdict_on(shape: Shape, size: Int, inner_cases: Int, room: Size) -> Verdict {
-  Case { ..slowed, shape }.verdict(
+  Case { ..slowed, shape }.trial_review(
     Findings { ..growing, size, inner_cases, space: Space { slots: 1600, room } },
     11s,
   )
@@ -103,13 +106,13 @@ test "a spared process turns a condemnation into a reprieve, and changes no othe
     space: Space { slots: 1600, room: each(0, 1, 800) },
   }
 
-  usual = case.verdict(found, 11s)
-  expect case.verdict(Findings { ..found, holds_spared: true }, 11s)
+  usual = case.trial_review(found, 11s)
+  expect case.trial_review(Findings { ..found, holds_spared: true }, 11s)
     == if usual is :condemn | :condemn_for_room { :reprieve } else { usual }
 }
 
 // Its growth has faded, and it has three slowed builds or leaks in it.
-const jam = Findings {
+const full_of_leaks = Findings {
   size: 100,
   growth: 0,
   live: 799,
@@ -120,23 +123,40 @@ const jam = Findings {
 
 test "a loop that's still asking isn't released at a full table, if nothing else would end it" {
   starter = Case { ..slowed, shape: :spawning }
-  expect starter.verdict(jam, 11s) == :strike
-  expect starter.verdict(jam, 12s) == :release
-  expect starter.verdict(Findings { ..jam, inner_cases: 2 }, 11s) == :release
-  expect starter.verdict(Findings { ..jam, held: 99 }, 11s) == :release
-  expect starter.verdict(Findings { ..jam, held: 800 }, 11s) == :release
-  expect Case { ..starter, inner_cases_ended: 1 }.verdict(Findings { ..jam, held: 800 }, 11s)
-    == :strike
+  expect starter.trial_review(full_of_leaks, 11s) == :strike
+  expect starter.trial_review(full_of_leaks, 12s) == :release
+  expect starter.trial_review(Findings { ..full_of_leaks, inner_cases: 2 }, 11s) == :release
+  expect starter.trial_review(Findings { ..full_of_leaks, held: 99 }, 11s) == :release
+  expect starter.trial_review(Findings { ..full_of_leaks, held: 800 }, 11s) == :release
+  expect Case { ..starter, runaways_ended: 1 }.trial_review(
+    Findings { ..full_of_leaks, held: 800 },
+    11s,
+  ) == :strike
 }
 
 test "a branch isn't taken for a loop of leaks while a large child or a runaway could go instead" {
-  shell = Case { ..slowed, shape: :spawning, has_jammed: each(true, false) }
-  found = each(Findings { ..jam, has_large_child: true }, Findings { ..jam, inner_runaways: 1 })
-  expect shell.verdict(found, 11s) == :release
+  shell = Case { ..slowed, shape: :spawning, is_loop_of_leaks: each(true, false) }
+  found = each(
+    Findings { ..full_of_leaks, has_large_child: true },
+    Findings { ..full_of_leaks, inner_runaways: 1 },
+  )
+  expect shell.trial_review(found, 11s) == :release
 }
 
-test "a loop that has jammed the table is blamed for it without its leaks, but only while it's full" {
-  jammer = Case { ..slowed, shape: :spawning, strikes: 9, has_jammed: true }
-  expect jammer.verdict(Findings { ..jam, inner_cases: 0 }, 11s) == :condemn_for_room
-  expect jammer.verdict(Findings { ..jam, space: Space { slots: 1600, room: 1 } }, 11s) == :release
+test "a loop of leaks is blamed for the table even without its leaks, but only while it's full" {
+  known_loop = Case { ..slowed, shape: :spawning, strikes: 9, is_loop_of_leaks: true }
+  expect known_loop.trial_review(Findings { ..full_of_leaks, inner_cases: 0 }, 11s)
+    == :condemn_for_room
+  expect known_loop.trial_review(
+    Findings { ..full_of_leaks, space: Space { slots: 1600, room: 1 } },
+    11s,
+  ) == :release
+}
+
+test "a branch that's taken for a loop of leaks at one review is still one at the next" {
+  var starter = Case { ..slowed, shape: :spawning }
+  without_leaks = Findings { ..full_of_leaks, inner_cases: 0 }
+  expect starter.trial_review(without_leaks, 11s) == :release
+  expect starter.review(full_of_leaks, 11s) == :strike
+  expect starter.review(without_leaks, 11s) == :strike and starter.strikes == 2
 }

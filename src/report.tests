@@ -26,7 +26,8 @@ test "the time that forks waited is their whole total, however many and however 
 
 // The first line of the notice that a review's verdict leads to, if it closes or condemns the case.
 fn line_after_review(case: Case, found: Findings) -> Text? {
-  change: Change = match case.verdict(found, case.last_pressed) {
+  var reviewed = case
+  change: Change = match reviewed.review(found, case.last_pressed) {
     :release => :released
     :condemn | :condemn_for_room => :condemned
     :keep | :strike | :reprieve => return none
@@ -34,7 +35,7 @@ fn line_after_review(case: Case, found: Findings) -> Text? {
 
   notice = Notice {
     change,
-    case: Case { ..case, strikes: case.strikes + Int(change is :condemned) },
+    case: reviewed,
     founder: Founder { pid: 1, program: 0 },
     counts: Reading { births: 0, deaths: 0, copies: 0, growth: 0, long_growth: 0 },
     live: found.live,

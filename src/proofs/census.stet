@@ -96,7 +96,7 @@ spec fn are_same_cases(before: [Case], after: [Case]) -> Bool {
       and after[i].shape == before[i].shape
       and after[i].is_condemned == before[i].is_condemned
       and after[i].strikes == before[i].strikes
-      and after[i].inner_cases_ended == before[i].inner_cases_ended
+      and after[i].runaways_ended == before[i].runaways_ended
   }
 }
 

@@ -40,7 +40,7 @@ spec fn ended_below(ended: [Record], founder: Int) -> Int {
 spec fn are_ended_counted(cases: [Case], open: Int, records: [Record], ended: [Record]) -> Bool {
   open <= cases.size and every i in 0..open {
     cases[i].branch < records.size
-      and cases[i].inner_cases_ended <= ended_below(ended, records[cases[i].branch].founder.pid)
+      and cases[i].runaways_ended <= ended_below(ended, records[cases[i].branch].founder.pid)
   }
 }
 
