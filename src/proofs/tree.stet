@@ -5,8 +5,7 @@ pub spec fn is_in_use(records: [Record], b: Int) -> Bool {
   0 <= b < records.size and (b == kernel or records[b].is_linked)
 }
 
-// The pool has handed out exactly the records of the tree, and no other holds anything. A parent is
-// older than its children, so there are no cycles.
+// The pool has handed out exactly the records of the tree, and no other holds anything.
 spec fn is_tree(records: [Record], is_taken: [Bool]) -> Bool {
   is_taken.size == records.size
     and records.size > 0
@@ -16,13 +15,18 @@ spec fn is_tree(records: [Record], is_taken: [Bool]) -> Bool {
     and are_lists_sound(records)
     and (every b in 0..records.size { is_taken[b] == is_in_use(records, b) })
     and (every b in 0..records.size { is_in_use(records, b) or not records[b].is_held() })
-    and (every b in 0..records.size {
-      if records[b].is_linked {
-        is_in_use(records, records[b].parent)
-          and (records[b].parent == kernel
-            or records[records[b].parent].founder.pid < records[b].founder.pid)
-      }
-    })
+    and has_older_parents(records)
+}
+
+// A parent is older than its children, so there are no cycles.
+spec fn has_older_parents(records: [Record]) -> Bool {
+  every b in 0..records.size {
+    if records[b].is_linked {
+      is_in_use(records, records[b].parent)
+        and (records[b].parent == kernel
+          or records[records[b].parent].founder.pid < records[b].founder.pid)
+    }
+  }
 }
 
 spec fn has_same_shape(before: [Record], after: [Record]) -> Bool {
