@@ -107,6 +107,12 @@ spec fn is_above(records: [Record], outer: Int, home: Int) -> Bool {
     and records[home].is_inside(records[outer])
 }
 
+spec fn Governor.is_around(self, index: Int, home: Branch) -> Bool {
+  0 <= index < @open_cases
+    and home < @tree.records.size
+    and @tree.records[home].is_inside(@tree.records[@cases[index].branch])
+}
+
 spec fn are_members_counted(slots: [Process?], reserved: Int, records: [Record]) -> Bool {
   0 <= reserved <= slots.size and every b in 0..records.size {
     if records[b].is_linked {

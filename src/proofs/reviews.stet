@@ -1,5 +1,49 @@
-// What a review may do to a case.
+// When a branch may be blamed, and what a review may do to its case.
 part of governor
+
+// No ordinary slot is free, the branch holds half of them, and no smaller one inside it does. It
+// grew by a quarter of them itself in the last hours, and by 8.
+spec fn Governor.is_to_blame_for_table(self, branch: Int, now: Duration) -> Bool {
+  @is_full()
+    and lineage.is_least_half(@tree.records, branch, @processes.ordinary_slots())
+    and @tree.records[branch].counts.read(fading.tick_at(now)).long_growth
+      >= max(@processes.ordinary_slots() / 4, 8)
+}
+
+// It has had ten strikes, and asked for a fork in the last second.
+spec fn has_had_warnings(case: Case, now: Duration) -> Bool {
+  case.strikes >= 10 and now - case.last_pressed <= 1s
+}
+
+// Three runaways are in it or were ended in it.
+spec fn Governor.starts_runaways(self, founder: Int) -> Bool {
+  lineage.flagged_below(@tree.records, :runaway, founder) + ended_below(@ended, founder) >= 3
+}
+
+// No ordinary slot is free, and it holds a 16th of them.
+spec fn Governor.is_crowding(self, founder: Int) -> Bool {
+  ordinary = @processes.slots[@processes.reserved_slots()..]
+  @is_full() and family_size(ordinary, founder) * 16 >= ordinary.size
+}
+
+// A review gives a branch one strike at most, and only if it asked for a fork in the last second,
+// and has grown past its peak or finds the table full. A copier's tenth such strike always condemns
+// it, unless it holds a spared process.
+spec fn is_fairly_reviewed(before: Governor, after: Governor, b: Int, now: Duration) -> Bool {
+  was = before.case_on(b) else return after.case_on(b) is none
+  live = before.tree.records[b].live
+  is_pressing = now - was.last_pressed <= 1s
+  is_due = was.shape is :copying
+    and not was.is_condemned
+    and before.tree.records[b].spared == 0
+    and was.strikes >= 9
+    and is_pressing
+    and live > max(was.peak, 0)
+  case = after.case_on(b) else return not is_due
+  has_grown = if was.shape is :spawning { case.peak > was.peak } else { live > was.peak }
+  is_struck = case.strikes == was.strikes + 1 and is_pressing and (has_grown or before.is_full())
+  (case.strikes == was.strikes or is_struck) and (case.is_condemned or not is_due)
+}
 
 spec fn Governor.case_on(self, branch: Int) -> Case? {
   record = try @tree.records.get(branch)
