@@ -2,7 +2,7 @@
 import random
 import ./governor { Governor, Notice }
 import ./lineage { Branch, BranchName, Founder, Program }
-import ./policy { Case }
+import ./policy { Summary }
 import ./process_table { Slot }
 import ./script { Command, Launch, Script }
 import ./top
@@ -39,7 +39,7 @@ pub fn Tally.running(self) -> Int { @started - @finished - @ended }
 pub data Ancestor { founder: Founder, has_exited: Bool }
 
 // A branch as `top` found it. Its line is eldest first.
-pub data ListedBranch { line: List<Ancestor>, live: Int, case: Case?, holds_spared: Bool }
+pub data ListedBranch { line: List<Ancestor>, live: Int, case: Summary?, holds_spared: Bool }
 
 pub data Listing {
   live: Int,

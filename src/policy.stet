@@ -1,5 +1,6 @@
 // When a branch is slowed, by how much, and what becomes of it. `room` is always the number of free
 // ordinary slots, so the same rules suit a table of any size and get stricter as it fills.
+import ./fork_queue { ForkQueue }
 import ./lineage { Branch }
 
 pub const review_interval = 1s
@@ -39,7 +40,6 @@ pub data Case {
   peak: Int,                     // The greatest size that a review has seen.
   last_pressed: Duration,        // When it last asked for the kind of fork that makes it grow.
   leaves_orphans: Bool = false,  // As of the last review.
-  next_turns: [Duration; 2] = [0s, 0s],
   strikes: Int = 0,
   last_strike: Duration = 0s,
   runaways_ended: Int = 0,  // How many condemned branches have been emptied inside it.
@@ -49,6 +49,37 @@ pub data Case {
   delayed: Int = 0,                // How many forks have had to wait.
   denied: Int = 0,
   ended: Int = 0,
+
+  // The founder has a queue of its own, or its descendants would hide whether it's still forking.
+  founder_queue: ForkQueue = ForkQueue(),
+  descendant_queue: ForkQueue = ForkQueue(),
+}
+
+// A branch that's slowed anew starts afresh. All that carries over is what its queues have let
+// through, and the forks that it has had delayed, as they haven't been reported yet.
+pub fn Case.following(self, earlier: Case) -> Case {
+  Case {
+    ..self,
+    delayed: earlier.delayed,
+    founder_queue: earlier.founder_queue.restarted(),
+    descendant_queue: earlier.descendant_queue.restarted(),
+  }
+}
+
+// What a notice or `top` says of a case.
+pub data Summary {
+  branch: Branch,
+  shape: Shape,
+  strikes: Int,
+  is_condemned: Bool,
+  delayed: Int,
+  denied: Int,
+  ended: Int,
+}
+
+pub fn Case.summary(self) -> Summary {
+  Case { branch, shape, strikes, is_condemned, delayed, denied, ended, .. } = self
+  Summary { branch, shape, strikes, is_condemned, delayed, denied, ended }
 }
 
 // A runaway is a branch that's slowed for copying itself, or was condemned.
@@ -117,14 +148,9 @@ pub fn Case.delays_every_fork(self, inner_runaways: Int) -> Bool {
 
 fn Case.is_pressing(self, now: Duration) -> Bool { now - @last_pressed <= review_interval }
 
-// Returns when a fork that's asked for now may happen. Forks go in the order that they were asked
-// for. The founder has a queue of its own, or its descendants would hide whether it's still
-// forking.
-pub fn Case.book_turn(edit self, is_founder: Bool, now: Duration, delay: Duration) -> Duration {
-  edit next_turn = @next_turns[Int(is_founder)]
-  turn = max(now, next_turn)
-  next_turn = turn + delay
-  turn
+// The queue for the forks of a member whose own branch is `home`.
+pub fn Case.queue_for(self, home: Branch) -> edit ForkQueue {
+  if home == @branch { @founder_queue } else { @descendant_queue }
 }
 
 // Judges a branch on what a review has found, and keeps what later reviews need to know. It's for
@@ -195,7 +221,7 @@ fn Case.verdict(self, found: Findings, now: Duration) -> Verdict {
     found.space.room * 8 > found.space.slots or found.growth < least_own_growth(found.space)
   }
 
-  if @has_room_again(found.space) { return :release }
+  if has_room_again(@shape, found.space) { return :release }
   if not @is_still_growing(found, now) {
     return if @seems_settled(found, now) { :release } else { :keep }
   }
@@ -207,9 +233,9 @@ fn Case.verdict(self, found: Findings, now: Duration) -> Verdict {
   if ends_despite_room { :condemn } else { :condemn_for_room }
 }
 
-// Whether it was slowed for a full table, and over an eighth is now free.
-pub fn Case.has_room_again(self, space: Space) -> Bool {
-  @shape is :spreading and space.room * 8 > space.slots
+// Whether a branch was slowed for a full table, and over an eighth is now free.
+pub fn has_room_again(shape: Shape, space: Space) -> Bool {
+  shape is :spreading and space.room * 8 > space.slots
 }
 
 fn Case.starts_runaways(self, found: Findings) -> Bool {

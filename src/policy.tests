@@ -70,8 +70,10 @@ test tenth_spawning_verdict {
 
 test "turns are spaced out, and aren't saved up" {
   var case = slowed
-  expect [1s, 1s, 1s, 9s, 9s].map(now => case.book_turn(false, now, 1s)) == [1s, 2s, 3s, 9s, 10s]
-  expect case.book_turn(is_founder: true, 9s, 1s) == 9s
+  (founder, descendant) = (case.branch, case.branch + 1)
+  expect [1s, 1s, 1s, 9s, 9s].map(now => case.queue_for(descendant).join(now, 1s).turn)
+    == [1s, 2s, 3s, 9s, 10s]
+  expect case.queue_for(founder).join(9s, 1s).turn == 9s
 }
 
 fn verdict_on(shape: Shape, size: Int, inner_cases: Int, room: Size) -> Verdict {

@@ -109,7 +109,7 @@ fn describe_notice(script: Script, notice: Notice, line: [Ancestor]) -> Text {
       + "  branch: {ancestry(script, line)}\n  evidence: {evidence(notice)}"
     :released => {
       space = Space { slots: script.slots - script.reserved, room: notice.room }
-      reason = if case.has_room_again(space) {
+      reason = if policy.has_room_again(case.shape, space) {
         "the table has room again"
       } else {
         "its growth has faded"

@@ -35,7 +35,7 @@ fn line_after_review(case: Case, found: Findings) -> Text? {
 
   notice = Notice {
     change,
-    case: reviewed,
+    case: reviewed.summary(),
     founder: Founder { pid: 1, program: 0 },
     counts: Reading { births: 0, deaths: 0, copies: 0, growth: 0, long_growth: 0 },
     live: found.live,

@@ -89,7 +89,7 @@ proof fn none_is_condemned(cases: [Case], open: Int) {
   claim every i in 0..open { not cases[i].is_condemned }
 }
 
-// Only the tallies and the turns may differ.
+// Only the tallies and the queues may differ.
 spec fn are_same_cases(before: [Case], after: [Case]) -> Bool {
   after.size == before.size and every i in 0..after.size {
     after[i].branch == before[i].branch
