@@ -17,7 +17,7 @@ type Gap = Int where 1 <= it <= 20
 type Lifetime = Int where 10 <= it <= 40
 type Stages = Int where 1 <= it <= 6
 type Width = Int where 1 <= it <= 3
-type Spare = Int where 1 <= it <= 100
+type Slack = Int where 1 <= it <= 100
 
 // A make that never waits. Its jobs finish as fast as it starts them, once it has got going.
 data Stream {
@@ -41,14 +41,14 @@ fn Stream.script(self) -> Text {
 
 test "slowing a build never makes it outgrow a table that it fits when it's left alone" (
   build: Stream,
-  spare: Spare,
+  slack: Slack,
 ) {
   alone = run_on(4000, build.script())
   expect alone.timeline.is_empty()
 
   // Jobs that start at other times can line up a little differently.
-  governed = run_on(alone.peak + alone.peak / 4 + spare, build.script())
-  expect has_finished(governed) and governed.innocent.all(tally => tally.refused == 0)
+  governed = run_on(alone.peak + alone.peak / 4 + slack, build.script())
+  expect has_finished(governed) and governed.innocent.all(tally => tally.no_room == 0)
 }
 
 type Makes = Int where 1 <= it <= 8
@@ -70,8 +70,8 @@ fn Nest.script(self) -> Text {
 
 test "a build of sub-builds finishes, if there's a slot for every process that it starts" (
   build: Nest,
-  spare: Spare,
+  slack: Slack,
 ) {
   processes = 1 + build.makes * (1 + 5 * build.jobs) + build.checks
-  expect has_finished(run_on(processes + spare, build.script()))
+  expect has_finished(run_on(processes + slack, build.script()))
 }

@@ -36,7 +36,7 @@ table Job | work: Str {
 type Daemons = Int where 0 <= it <= 60
 type Width = Int where 1 <= it <= 16
 type Delay = Int where 0 <= it <= 120
-type Spare = Int where 1 <= it <= 60
+type Slack = Int where 1 <= it <= 60
 
 data Home {
   daemons: Daemons,
@@ -150,21 +150,21 @@ fn Run.check_blame(self, home: Home, ordinary: Int) {
 
 test "work that fits is never ended or short of room, however full the machine is" (
   home: Home,
-  spare: Spare,
+  slack: Slack,
 ) {
-  result = home.run(home.demand() + spare, none)
-  result.check_blame(home, home.demand() + spare)
+  result = home.run(home.demand() + slack, none)
+  result.check_blame(home, home.demand() + slack)
   expect result.condemned().is_empty()
   expect result.has_finished_session() and result.has_finished_build(home)
-  expect result.history.innocent.all(tally => tally.refused == 0)
+  expect result.history.innocent.all(tally => tally.no_room == 0)
 }
 
 test "if innocent work needs under half of the table, a runaway is ended and the shell isn't" (
   home: Home,
   runaway: Runaway,
-  spare: Spare,
+  slack: Slack,
 ) {
-  ordinary = 2 * home.demand() + spare
+  ordinary = 2 * home.demand() + slack
   result = home.run(ordinary, runaway)
   result.check_blame(home, ordinary)
   expect not result.is_in_condemned_branch("shell") and not result.is_in_condemned_branch("editor")
@@ -209,9 +209,9 @@ test "a shell isn't taken for a loop that starts leaks, though it has a loop of 
 test "on a crowded machine, innocent work is only ended to make room in a full table" (
   home: Home,
   runaway: Runaway,
-  spare: Spare,
+  slack: Slack,
 ) {
-  home.run(home.demand() + spare, runaway).check_blame(home, home.demand() + spare)
+  home.run(home.demand() + slack, runaway).check_blame(home, home.demand() + slack)
 }
 
 type Wrappers = Int where 0 <= it <= 2
@@ -307,14 +307,14 @@ table Family | programs: Str {
 }
 
 // A shell starts a batch of jobs and a family that copies itself, each after its own delay.
-data Session { family: Family, family_delay: Delay, batch_delay: Delay, spare: Spare, seed: u64 }
+data Session { family: Family, family_delay: Delay, batch_delay: Delay, slack: Slack, seed: u64 }
 
 // When the family is first slowed, and how large it is by then. If the shell exits, another process
 // holds a slot in its place.
 fn Session.first_slowing(self, does_shell_exit: Bool) -> (Duration, Int)? {
   (shell_time, filler_time) = if does_shell_exit { ("1ms", "1h") } else { ("1h", "1ms") }
   text = """
-    slots {200 + @spare}; stop 5m; at 0s start shell; at 10ms start filler
+    slots {200 + @slack}; stop 5m; at 0s start shell; at 10ms start filler
     program shell; fork start-batch; fork start-family; work {shell_time}; end
     program filler; work {filler_time}; end
     program start-batch; work {@batch_delay + 1}s; repeat 150; fork job; end; end

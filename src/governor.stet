@@ -42,7 +42,7 @@ pub type Governor {
   }
 
   // Nothing outside a condemned branch is ended. An exit is the process's own doing. `kill` says
-  // exactly whom it ends, and `spare` that it changes nothing but marks.
+  // exactly whom it ends, and `spare` that it only changes who is spared.
   claim every pub method except [exit, kill, spare] {
     every slot, held in old @processes.slots {
       if held is not none and not descends_from_any(held, old @condemned) {
@@ -54,13 +54,13 @@ pub type Governor {
   // A spared process keeps its slot and its mark until it exits or a login kills it.
   claim every pub method except [exit, kill] {
     every slot, held in old @processes.slots {
-      if is_marked(held) { @processes.slots.get(slot) == some(held) }
+      if is_spared_process(held) { @processes.slots.get(slot) == some(held) }
     }
   }
 
   // No condemned branch holds a spared process.
   claim every held in @processes.slots {
-    not (is_marked(held) and descends_from_any(held, @condemned))
+    not (is_spared_process(held) and descends_from_any(held, @condemned))
   }
 
   // The reserve keeps its size.
@@ -89,8 +89,8 @@ pub type Governor {
   claim are_residents_counted(@processes.slots, @tree.records)
   claim are_pids_spent(@processes.slots, @tree.records, @last_pid)
 
-  // A founder is marked as exited exactly if no process has its pid.
-  claim are_exits_marked(@processes.slots, @tree.records)
+  // A founder is recorded as exited exactly if no process has its pid.
+  claim are_exits_recorded(@processes.slots, @tree.records)
 
   // A record's numbers of members, ordinary slots and spared are those of its founder's whole
   // family.
@@ -106,14 +106,14 @@ pub type Governor {
   claim are_pinned(@cases, @open_cases, @tree.records)
 
   // A runaway is a branch that's slowed for copying itself, or has been condemned.
-  claim are_runaways_marked(@cases, @open_cases, @tree.records)
+  claim are_runaways_recorded(@cases, @open_cases, @tree.records)
 
   claim @open_cases <= @cases.size and @condemned_cases == condemned_count(@cases, @open_cases)
   claim @outbox.size == @cases.size and @outbox_size <= @outbox.size
   claim @next_to_reap < max(@processes.slots.size, 1)
 
   // A condemned branch's case stays open until its last member has gone.
-  claim are_marked(@cases, @open_cases, @tree.records, @condemned)
+  claim are_condemnations_recorded(@cases, @open_cases, @tree.records, @condemned)
   claim every founder in @condemned {
     founder <= @last_pid
       and (family_size(@processes.slots, founder) == 0 or has_case(@tree.records, founder))
@@ -243,7 +243,7 @@ pub fn Governor.exit(edit self, slot: Slot, now: Duration) {
   @next_examined[slot] = 0s
   is_ordinary = slot >= @processes.reserved_slots()
   Process { pid, home, is_spared, .. } = @processes.remove(slot)
-  if @tree.at(home).founder.pid == pid { @tree.mark_exited(home) }
+  if @tree.at(home).founder.pid == pid { @tree.record_exit(home) }
   if is_spared { @tree.count_spared(home, -1) }
   prove are_at_home(@processes.slots, @tree)
   @tree.add_death(home, is_ordinary, fading.tick_at(now))

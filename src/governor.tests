@@ -2,7 +2,10 @@
 import random
 
 // A line is the pids of a process and all of its ancestors.
-data Person { line: List<Int>, program: Program, is_login: Bool, is_spared: Bool = false }
+data Person { line: List<Int>, program: Program, is_in_login_family: Bool, is_spared: Bool = false }
+
+// Whether it's a login itself, and not just descended from one.
+fn Person.is_login(self) -> Bool { @is_in_login_family and @line.size == 1 }
 
 // A birth is a change of 1 to each branch in its line, and a death is a change of -1.
 data Event { at: Duration, line: List<Int>, program: Program, change: Int }
@@ -52,12 +55,12 @@ fn World.free_reserved_slots(self) -> Int {
 
 fn World.is_condemned(self, person: Person) -> Bool { person.line.any(pid => @condemned.has(pid)) }
 
-fn World.add(edit self, slot: Slot, ancestors: [Int], program: Program, is_login: Bool) {
+fn World.add(edit self, slot: Slot, ancestors: [Int], program: Program, is_in_login_family: Bool) {
   expect not @people.has(slot)
-  expect is_login or slot >= @reserved
+  expect is_in_login_family or slot >= @reserved
   Process { pid, home, .. } = @governor.processes.at(slot)
   if @governor.tree.at(home).founder.pid != pid { @too_deep.add(pid) }
-  @people[slot] = Person { line: ancestors + [pid], program, is_login }
+  @people[slot] = Person { line: ancestors + [pid], program, is_in_login_family }
   @events.push(Event { at: @now, line: ancestors + [pid], program, change: 1 })
 }
 
@@ -77,7 +80,7 @@ fn World.launch(edit self, is_login: Bool) {
   if @governor.launch(program, is_login, @now) is some(slot) {
     @add(slot, [], program, is_login)
   } else if is_login {
-    expect @people.count((_, person) => person.is_login) >= @reserved
+    expect @people.count((_, person) => person.is_in_login_family) >= @reserved
     expect @people.any((slot, person) => slot < @reserved and person.line.size == 1)
   } else {
     expect @people.size >= @ordinary_slots()
@@ -102,7 +105,7 @@ fn World.fork(edit self, slot: Slot) {
   if answer is :born(_) | :no_room { @check_room(parent, was_found: answer is :born(_)) }
   match answer {
     :born(child) => {
-      @add(child, parent.line, program, parent.is_login)
+      @add(child, parent.line, program, parent.is_in_login_family)
       @people[child].is_spared = parent.is_spared
     }
     :wait(until) => expect until > @now and parent.line.any(pid => @may_delay(pid, parent))
@@ -146,7 +149,7 @@ fn World.runaways_in(self, founder: Int) -> Int {
 
 // At a full table, only a login's family can fork, if it isn't slowed and leaves a reserved slot.
 fn World.check_room(edit self, asker: Person, was_found: Bool) {
-  may_use_reserve = asker.is_login and not asker.line.any(pid => @slowed_at.has(pid))
+  may_use_reserve = asker.is_in_login_family and not asker.line.any(pid => @slowed_at.has(pid))
   expect was_found == (not @is_full() or (may_use_reserve and @free_reserved_slots() >= 2))
   @kept_from_last_slot += Int(not was_found and may_use_reserve and @free_reserved_slots() == 1)
 }
@@ -412,13 +415,11 @@ fn World.named_founders(self, name: BranchName) -> Set<Int> {
   }))
 }
 
-fn Person.is_owner(self) -> Bool { @is_login and @line.size == 1 }
-
 fn World.kill(edit self, asker: Slot, name: BranchName) {
   var founders = @named_founders(name)
   _ = founders.swap_remove(@people[asker].line[0])
   ended = @governor.kill(asker, name, @now)
-  expect (ended is not none) == @people[asker].is_owner()
+  expect (ended is not none) == @people[asker].is_login()
   if ended is none {
     @refused += 1
   } else {
@@ -444,7 +445,7 @@ fn World.kill(edit self, asker: Slot, name: BranchName) {
 fn World.spare(edit self, asker: Slot, name: BranchName) {
   founders = @named_founders(name)
   spared = @governor.spare(asker, name)
-  expect (spared is not none) == @people[asker].is_owner()
+  expect (spared is not none) == @people[asker].is_login()
   if spared is none {
     @refused += 1
     return
@@ -463,7 +464,7 @@ fn World.spared_in(self, founder: Int) -> Int {
   @people.count((_, person) => person.is_spared and person.line.has(founder))
 }
 
-fn World.check_marks(self) {
+fn World.check_spared(self) {
   for slot, person in @people {
     expect @governor.processes.at(slot).is_spared == person.is_spared
     var branch = @governor.home_of(slot)
@@ -477,7 +478,7 @@ fn World.check_marks(self) {
 
 // The owner, or sometimes another process, names an ancestor of somebody's, or just its program.
 fn World.give_command(edit self) {
-  owners = @people.keys().filter(slot => @people[slot].is_owner())
+  owners = @people.keys().filter(slot => @people[slot].is_login())
   owner = @rng.choice(owners) else return @launch(is_login: true)
   anyone = @rng.choice(@people.keys()) else panic("the owner is alive")
   asker = if @rng.chance(0.25) { anyone } else { owner }
@@ -486,7 +487,7 @@ fn World.give_command(edit self) {
   birth = @events.first_where(event => event.line.last() == pid) else panic("it was born")
   name = BranchName { program: birth.program, pid: if @rng.chance(0.7) { pid } else { none } }
   if @rng.chance(0.5) { @kill(asker, name) } else { @spare(asker, name) }
-  @check_marks()
+  @check_spared()
 }
 
 fn run_owned_world(seed: u64, max_depth: Size) -> World {
@@ -537,7 +538,7 @@ fn run_login_world(ordinary: Size, reserved: Size, seed: u64) -> World {
   for _ in 0..ordinary { world.launch(is_login: false) }
   for _ in 0..200 {
     world.pass_time(500ms)
-    owned = world.people.keys().filter(slot => world.people[slot].is_login)
+    owned = world.people.keys().filter(slot => world.people[slot].is_in_login_family)
     match (world.rng.below(5), world.rng.choice(owned)) {
       (0, _) | (_, none) => world.launch(is_login: true)
       (1, some(slot)) => world.exit(slot)
@@ -703,7 +704,7 @@ test "a fork that a slowed build doesn't delay still waits for a slowed branch a
   expect governor.cases[..2].map(case => case.delayed) == [0, 1]
 }
 
-test "with room to spare, it takes three runaways to condemn the branch around them" {
+test "while there's room, it takes three runaways to condemn the branch around them" {
   shape = each(Shape.all)
   slowed = each(0..=3)
   ended = each(0..=3)

@@ -47,7 +47,7 @@ pub data Record {
   pin: u32? = none,    // A number of the caller's. A record that has one is never dropped.
   pins: u32 = 0,       // How many records in the branch are pinned, including this one.
 
-  // Only a pinned record is marked as a runaway. The count includes this one.
+  // Only a pinned record can be a runaway. The count includes this one.
   is_runaway: Bool = false,
   runaways: u32 = 0,
 
@@ -353,7 +353,7 @@ pub fn Lineage.add_death(edit self, home: Branch, is_ordinary: Bool, now: Tick) 
   proof flags_after(old @records, @records, home)
 }
 
-pub fn Lineage.mark_exited(edit self, branch: Branch) {
+pub fn Lineage.record_exit(edit self, branch: Branch) {
   claim has_same_members(old @records, @records)
   claim holder_count(@records) == holder_count(old @records)
   claim every b in 0..@records.size {

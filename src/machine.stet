@@ -30,7 +30,7 @@ pub data Tally {
   ended: Int = 0,
   forks: Int = 0,
   delayed: Int = 0,  // How many forks the governor held back.
-  refused: Int = 0,  // How many forks found the table full at least once.
+  no_room: Int = 0,  // How many forks found the table full at least once.
   waited: Total = Total(0s),
 }
 
@@ -52,7 +52,7 @@ pub type Outcome = refused | listed(Listing) | ended(Int) | spared(Int)
 
 pub type Entry =
   | login(Program, slot: Slot?)
-  | start_refused(Program)
+  | no_room_to_start(Program)
   | waiting(Launch)
   | started_after_waiting(Launch, pid: Int)
   | never_got_slot(Launch)
@@ -74,7 +74,7 @@ pub data History {
 data Handle { slot: Slot, pid: Int }
 
 // A fork that has been asked for, and hasn't happened yet.
-data Request { since: Duration, was_delayed: Bool = false, was_refused: Bool = false }
+data Request { since: Duration, was_delayed: Bool = false, found_no_room: Bool = false }
 
 data Task {
   pid: Int,
@@ -214,7 +214,7 @@ fn Machine.launch(edit self, launch: Launch) {
   match launch.kind {
     :login => @history.timeline.push((@now, :login(launch.program, slot)))
     :start => if slot is none {
-      @history.timeline.push((@now, :start_refused(launch.program)))
+      @history.timeline.push((@now, :no_room_to_start(launch.program)))
     }
     :queue => if slot is none {
       @waiting.push_back(launch)
@@ -293,7 +293,7 @@ fn Machine.fork(edit self, parent: Handle, program: Program) {
 
   var request = @task(parent.slot).request else Request { since: @now }
   if answer is :wait(_) { request.was_delayed = true }
-  if answer is :no_room { request.was_refused = true }
+  if answer is :no_room { request.found_no_room = true }
   @task(parent.slot).request = request
 
   match answer {
@@ -427,7 +427,7 @@ fn Machine.close_request(edit self, slot: Slot) {
   edit tally = @history.tally_of(@tasks[slot] else panic("it had a request"))
   tally.forks += 1
   tally.delayed += Int(request.was_delayed)
-  tally.refused += Int(request.was_refused)
+  tally.no_room += Int(request.found_no_room)
   tally.waited.add(@now - request.since)
 }
 

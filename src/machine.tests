@@ -26,8 +26,8 @@ test "a fork that finds the table full is tried again, and only a login gets in 
     """)
 
   expect history.timeline
-    == [(500ms, :start_refused(1)), (600ms, :login(1, 0)), (700ms, :login(1, none))]
-  expect history.innocent[0].refused == 1 and history.innocent[0].waited == Total(1s)
+    == [(500ms, :no_room_to_start(1)), (600ms, :login(1, 0)), (700ms, :login(1, none))]
+  expect history.innocent[0].no_room == 1 and history.innocent[0].waited == Total(1s)
   expect history.innocent[1].finished == 3
 }
 
@@ -85,7 +85,7 @@ fn generated_programs(lines: [(Name, Line, Name)]) -> Text {
   text
 }
 
-test "whatever the programs do, the owner gets in, and a quiet family beside them is spared" (
+test "whatever the programs do, the owner gets in, and a quiet family beside them is left alone" (
   lines: List<(Name, Line, Name)>,
 ) {
   var text = "slots 50; reserve 1; stop 25s; at 0s start editor; at 0s start a; at 1s start b; at 9s login owner"
@@ -185,7 +185,7 @@ test "a start and a login that are due just as a slot is given up leave it to th
   job = Launch { at: 500ms, program: 0, kind: :queue }
   expect history.timeline == [
     (500ms, :waiting(job)),
-    (1001ms, :start_refused(0)),
+    (1001ms, :no_room_to_start(0)),
     (1001ms, :login(0, 0)),
     (1001ms, :started_after_waiting(job, 3)),
   ]

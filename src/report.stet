@@ -44,7 +44,7 @@ fn describe(script: Script, at: Duration, entry: Entry) -> Text {
 
       "login of {script.programs[program].name} {outcome}"
     }
-    :start_refused(program) => "{script.programs[program].name} couldn't start: no room"
+    :no_room_to_start(program) => "{script.programs[program].name} couldn't start: no room"
     :waiting(job) => "{script.programs[job.program].name} is waiting for a slot"
     :started_after_waiting(job, pid) => {
       name = name_of(script, Founder { pid, program: job.program })
@@ -189,7 +189,7 @@ fn row(name: Str, tally: Tally) -> List<Text> {
     },
     "{tally.forks}",
     "{tally.delayed}",
-    "{tally.refused}",
+    "{tally.no_room}",
     micros_as_seconds(tally.waited.micros),
   ]
 }

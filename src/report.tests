@@ -111,7 +111,7 @@ test "every start, login and queue ran, got no slot, or is listed last as never 
 type Seconds = Int where 1 <= it <= 4
 type Room = Int where 1 <= it <= 3
 
-// The timeline of jobs that are all queued, worked out a second at a time from the ticket's words.
+// The timeline of jobs that are all queued, worked out a second at a time from README.md's rules.
 // Each is a time that it's due and a time that it holds its slot.
 fn plain_timeline(jobs: [(Second, Seconds)], ordinary: Int, stop: Int) -> List<Text> {
   var lines = List<Text>(), exits = List<Int>(), waiting = List<Int>()

@@ -10,7 +10,8 @@ test "the five commonest running programs are listed, and ties go in order of de
 // A line is the pids of a process and all of its ancestors.
 data Person { line: List<Int>, home: Branch }
 
-// The ticket's rule, worked out from the whole ancestry of those who are alive.
+// README.md's rule for which branches are listed, worked out from the whole ancestry of those who
+// are alive.
 fn largest_founders(alive: [Person], founders: [Int]) -> List<Int> {
   var sizes = Map<Int, Int>()
   for pid in founders { sizes[pid] = alive.count(person => person.line.has(pid)) }

@@ -95,18 +95,19 @@ pub fn Governor.spare(edit self, asker: Slot, name: BranchName) -> Int? {
   claim if result is some(spared) {
     spared == before.count(held => (old self).can_spare(held, name))
       and every slot, held in before {
-        @processes.slots[slot] == if (old self).can_spare(held, name) { marked(held) } else { held }
+        @processes.slots[slot]
+          == if (old self).can_spare(held, name) { as_spared(held) } else { held }
       }
   }
 
   if not @is_login(asker) { return none }
   var spared = 0
   for slot in 0..@processes.high_water {
-    invariant has_same_founders(old @tree.records, @tree.records)
+    invariant has_same_branches_and_pins(old @tree.records, @tree.records)
     invariant spared == before[..slot].count(held => (old self).can_spare(held, name))
     invariant every i, held in before {
       @processes.slots[i]
-        == if i < slot and (old self).can_spare(held, name) { marked(held) } else { held }
+        == if i < slot and (old self).can_spare(held, name) { as_spared(held) } else { held }
     }
 
     if @spare_if_named(u32(slot), name) { spared += 1 }
@@ -120,8 +121,8 @@ fn Governor.spare_if_named(edit self, slot: Slot, name: BranchName) -> Bool {
   spec held = (old @processes.slots)[slot]
   claim result == (old self).can_spare(held, name)
   claim @processes.slots
-    == (old @processes.slots).with_item_at(slot, if result { marked(held) } else { held })
-  claim has_same_founders(old @tree.records, @tree.records)
+    == (old @processes.slots).with_item_at(slot, if result { as_spared(held) } else { held })
+  claim has_same_branches_and_pins(old @tree.records, @tree.records)
 
   Process { home, is_spared, .. } = @processes.slots[slot] else return false
   proof condemned_if_under_case(self, slot)
@@ -129,9 +130,9 @@ fn Governor.spare_if_named(edit self, slot: Slot, name: BranchName) -> Bool {
   if not is_spared {
     @processes.mark_spared(slot)
     @tree.count_spared(home, 1)
-    proof families_after(old @processes.slots, slot, marked(held), @processes.reserved_slots())
-    proof spared_after(old @processes.slots, slot, marked(held))
-    proof pids_after(old @processes.slots, slot, marked(held))
+    proof families_after(old @processes.slots, slot, as_spared(held), @processes.reserved_slots())
+    proof spared_after(old @processes.slots, slot, as_spared(held))
+    proof pids_after(old @processes.slots, slot, as_spared(held))
   }
 
   true

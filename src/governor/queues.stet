@@ -7,7 +7,7 @@ const longest_wait = policy.review_interval / 2
 // Tells each case around `home` of a fork, if it answers for that one. Returns the position of the
 // nearest case that delays the fork.
 fn Governor.press_cases(edit self, home: Branch, now: Duration) -> u32? {
-  claim are_same_cases(old @cases, @cases)
+  claim keeps_judgments(old @cases, @cases)
 
   if @open_cases == 0 { return none }
   tick = fading.tick_at(now)
@@ -52,7 +52,7 @@ fn Governor.let_through(edit self, index: Size, home: Branch, now: Duration) -> 
 
 // A fork only counts as delayed once, however often it's told to wait.
 fn Governor.delay(edit self, asker: Slot, index: Size, until: Duration) -> Answer {
-  claim result == :wait(until) and are_same_cases(old @cases, @cases)
+  claim result == :wait(until) and keeps_judgments(old @cases, @cases)
   claim @tree.records.size == (old @tree.records).size
   claim every b in 0..@tree.records.size { @strikes_on(b) == (old self).strikes_on(b) }
 

@@ -18,13 +18,13 @@ spec fn are_needed(records: [Record]) -> Bool {
   }
 }
 
-spec fn are_needed_but(records: [Record], spare: Int) -> Bool {
+spec fn are_needed_but(records: [Record], excepted: Int) -> Bool {
   every b in 0..records.size {
-    if records[b].is_linked and b != spare { is_needed(records, b) }
+    if records[b].is_linked and b != excepted { is_needed(records, b) }
   }
 }
 
-// Only the record that has lost a holder, and its children, may be spare.
+// Only the record that has lost a holder, and its children, may be unneeded.
 spec fn are_needed_apart_from(records: [Record], released: Int) -> Bool {
   every b in 0..records.size {
     if records[b].is_linked and b != released {

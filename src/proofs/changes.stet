@@ -161,7 +161,8 @@ proof fn recount_keeps_tree(tree: Lineage, after: [Record], changed: Branch) {
   same_parents_keep_lines(before, after, tree.unused.is_taken)
 }
 
-// Nobody has come or gone, and no pin has changed, though marks may have.
+// Nobody has come or gone, and no pin has changed, though a founder may have exited or a branch
+// become a runaway.
 pub spec fn has_same_members(before: [Record], after: [Record]) -> Bool {
   has_same_shape(before, after) and every b in 0..after.size {
     after[b].residents == before[b].residents
@@ -178,7 +179,7 @@ pub spec fn has_no_new_branch(before: [Record], after: [Record]) -> Bool {
 }
 
 pub spec fn Record.is_same_branch(self, before: Record) -> Bool {
-  @founder == before.founder and @line == before.line and @has_marks_of(before)
+  @founder == before.founder and @line == before.line and @agrees_on_exit_and_runaway(before)
 }
 
 pub spec fn Record.has_gained(self, before: Record, members: Int, are_ordinary: Bool) -> Bool {

@@ -44,9 +44,9 @@ spec fn Governor.can_spare(self, held: Process?, name: BranchName) -> Bool {
   is_named(held, name, @tree.records, unless: none) and not descends_from_any(held, @condemned)
 }
 
-spec fn is_marked(held: Process?) -> Bool { held is some(process) and process.is_spared }
+spec fn is_spared_process(held: Process?) -> Bool { held is some(process) and process.is_spared }
 
-spec fn marked(held: Process?) -> Process? { Process { ..try held, is_spared: true } }
+spec fn as_spared(held: Process?) -> Process? { Process { ..try held, is_spared: true } }
 
 // How many of these slots are held by a founder and its descendants.
 spec fn family_size(slots: [Process?], founder: Int) -> Int {
@@ -55,7 +55,7 @@ spec fn family_size(slots: [Process?], founder: Int) -> Int {
 
 // How many of those are spared.
 spec fn spared_in(slots: [Process?], founder: Int) -> Int {
-  slots.count(held => is_marked(held) and is_in_family(held, founder))
+  slots.count(held => is_spared_process(held) and is_in_family(held, founder))
 }
 
 spec fn Governor.free_reserved_slots(self) -> Int {

@@ -53,7 +53,7 @@ spec fn Governor.case_on(self, branch: Int) -> Case? {
 spec fn Governor.strikes_on(self, branch: Int) -> Int { @case_on(branch)?.strikes else 0 }
 
 // Closing one case may add to the ended branches of another, and changes nothing else in it.
-spec fn is_same_case(before: Case?, after: Case?) -> Bool {
+spec fn has_same_evidence(before: Case?, after: Case?) -> Bool {
   was = before else return after is none
   after is some(case)
     and case.shape == was.shape
@@ -63,7 +63,7 @@ spec fn is_same_case(before: Case?, after: Case?) -> Bool {
     and case.is_condemned == was.is_condemned
 }
 
-spec fn has_same_founder(before: Governor, after: Governor, b: Int) -> Bool {
+spec fn has_same_family(before: Governor, after: Governor, b: Int) -> Bool {
   0 <= b < before.tree.records.size
     and b < after.tree.records.size
     and after.tree.records[b].founder == before.tree.records[b].founder
@@ -72,8 +72,8 @@ spec fn has_same_founder(before: Governor, after: Governor, b: Int) -> Bool {
 }
 
 spec fn is_untouched(before: Governor, after: Governor, b: Int) -> Bool {
-  is_same_case(before.case_on(b), after.case_on(b))
-    and (after.case_on(b) is none or has_same_founder(before, after, b))
+  has_same_evidence(before.case_on(b), after.case_on(b))
+    and (after.case_on(b) is none or has_same_family(before, after, b))
 }
 
 spec fn ended_below(ended: [Record], founder: Int) -> Int {

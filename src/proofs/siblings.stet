@@ -92,7 +92,7 @@ spec fn Record.has_contents_of(self, other: Record) -> Bool {
     and @pin == other.pin
     and @pins == other.pins
     and @runaways == other.runaways
-    and @has_marks_of(other)
+    and @agrees_on_exit_and_runaway(other)
 }
 
 spec fn Record.has_place_of(self, other: Record) -> Bool {

@@ -41,11 +41,11 @@ spec fn has_same_holders(before: [Record], after: [Record]) -> Bool {
   after.size == before.size and every b in 0..after.size {
     after[b].residents == before[b].residents
       and after[b].pin == before[b].pin
-      and after[b].has_marks_of(before[b])
+      and after[b].agrees_on_exit_and_runaway(before[b])
   }
 }
 
-pub spec fn Record.has_marks_of(self, other: Record) -> Bool {
+pub spec fn Record.agrees_on_exit_and_runaway(self, other: Record) -> Bool {
   @has_exited == other.has_exited and @is_runaway == other.is_runaway
 }
 
