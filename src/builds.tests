@@ -1,11 +1,10 @@
 // Generated builds, each alone on a table that it fits. Whatever the governor makes of one, it has
 // to finish.
 import ./machine { History }
-import ./script
+import ./runs { Run }
 
-// Takes a script with a semicolon for each line break.
 fn run_on(ordinary: Int, text: Str) -> History {
-  machine.run(script.parse("slots {ordinary + 8}; stop 24h; {text}".replace(";", "\n")), seed: 1)
+  Run("slots {ordinary + 8}; stop 24h; {text}").history
 }
 
 fn has_finished(history: History) -> Bool {

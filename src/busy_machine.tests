@@ -1,8 +1,6 @@
 // A shell, an editor and a build on a generated machine that already has daemons, with or without a
 // runaway. Who is innocent comes from the script, and not from what the governor concludes.
-import ./governor { Notice }
-import ./machine { History }
-import ./script { Script }
+import ./runs { Run }
 
 table Runaway  | steps: Str {
   bomb         | "fork suspect; fork suspect"
@@ -85,43 +83,22 @@ fn Home.script(self, ordinary: Int, runaway: Runaway?) -> Text {
     """
 }
 
-data Run { script: Script, history: History, has_runaway: Bool }
-
 fn Home.run(self, ordinary: Int, runaway: Runaway?) -> Run {
-  parsed = script.parse(@script(ordinary, runaway).replace(";", "\n"))
-  Run { script: parsed, history: machine.run(parsed, @seed), has_runaway: runaway is not none }
+  Run(@script(ordinary, runaway), @seed)
 }
 
-fn Run.name_of(self, notice: Notice) -> Str { @script.programs[notice.founder.program].name }
-
-fn Run.notices(self) -> List<Notice> {
-  @history.timeline.filter_map(((_, entry)) => {
-    :notice(notice, _) = entry else return none
-    notice
-  })
-}
-
-fn Run.condemned(self) -> List<Text> {
-  @notices().filter(notice => notice.change is :condemned).map(notice => "{@name_of(notice)}")
-}
+fn Run.condemned(self) -> List<Text> { @notices_of(:condemned).map(notice => "{@name_of(notice)}") }
 
 // Five minutes are enough for the shell and the build to finish afterwards.
 fn Run.has_ended_runaway_in_time(self) -> Bool {
-  @history.timeline.any(((at, entry)) => {
-    :notice(notice, _) = entry else return false
+  @notices().any(((at, notice)) => {
     notice.change is :condemned and @name_of(notice) == "suspect" and at <= @script.stop - 5m
   })
 }
 
-fn Run.number(self, name: Str) -> Size {
-  @script.programs.find_where(code => code.name == name) else panic("no {name}")
-}
+fn Run.finished(self, name: Str) -> Int { @tally(name).finished }
 
-fn Run.finished(self, name: Str) -> Int { @history.innocent[@number(name)].finished }
-
-fn Run.is_in_condemned_branch(self, name: Str) -> Bool {
-  @history.guilty[@number(name)].started > 0
-}
+fn Run.is_in_condemned_branch(self, name: Str) -> Bool { @guilty_tally(name).started > 0 }
 
 fn Run.has_finished_build(self, home: Home) -> Bool {
   @finished("make") == 1 and @finished("cc1") == 3 * home.width
@@ -131,15 +108,15 @@ fn Run.has_finished_session(self) -> Bool { @finished("shell") == 1 and @finishe
 
 // However crowded the machine is, innocent work is only blamed in the ways that README.md owns up
 // to.
-fn Run.check_blame(self, home: Home, ordinary: Int) {
+fn Run.check_blame(self, home: Home, ordinary: Int, has_runaway: Bool) {
   expect @finished("owner") == 1
-  for notice in @notices() {
+  for (_, notice) in @notices() {
     name = @name_of(notice)
     if name is "suspect" | "bomb" { continue }
     match notice.case.shape {
       :copying => panic("{name} doesn't copy itself")
       // Beside a runaway, a young build can be too small a part of the shell to answer for itself.
-      :spawning if name == "shell" => expect @has_runaway and notice.change is not :condemned
+      :spawning if name == "shell" => expect has_runaway and notice.change is not :condemned
       :spawning => expect name is "make" | "init"
       :spreading => expect home.demand() * 2 >= ordinary and name is not "editor" | "cc"
     }
@@ -153,7 +130,7 @@ test "work that fits is never ended or short of room, however full the machine i
   slack: Slack,
 ) {
   result = home.run(home.demand() + slack, none)
-  result.check_blame(home, home.demand() + slack)
+  result.check_blame(home, home.demand() + slack, has_runaway: false)
   expect result.condemned().is_empty()
   expect result.has_finished_session() and result.has_finished_build(home)
   expect result.history.innocent.all(tally => tally.no_room == 0)
@@ -166,7 +143,7 @@ test "if innocent work needs under half of the table, a runaway is ended and the
 ) {
   ordinary = 2 * home.demand() + slack
   result = home.run(ordinary, runaway)
-  result.check_blame(home, ordinary)
+  result.check_blame(home, ordinary, has_runaway: true)
   expect not result.is_in_condemned_branch("shell") and not result.is_in_condemned_branch("editor")
 
   // A wide build that's still growing when the table fills may be taken for a leak.
@@ -211,7 +188,8 @@ test "on a crowded machine, innocent work is only ended to make room in a full t
   runaway: Runaway,
   slack: Slack,
 ) {
-  home.run(home.demand() + slack, runaway).check_blame(home, home.demand() + slack)
+  ordinary = home.demand() + slack
+  home.run(ordinary, runaway).check_blame(home, ordinary, has_runaway: true)
 }
 
 type Wrappers = Int where 0 <= it <= 2
@@ -258,8 +236,7 @@ test "a fast leak is ended once it has filled the table, whichever of its member
     {watchdog.programs()}
     """
 
-  parsed = script.parse(text.replace(";", "\n"))
-  result = Run { script: parsed, history: machine.run(parsed, seed: 1), has_runaway: true }
+  result = Run(text)
 
   // A start that spends about 10 s in the queue answers for itself. README.md owns up to that.
   if watchdog.queued_forks() > 6 and result.condemned().is_empty() { return }
@@ -293,8 +270,7 @@ test "a fast loop that starts leaks or bombs is ended whole, whether or not it c
     program daemon; work 100h; end
     """
 
-  parsed = script.parse(text.replace(";", "\n"))
-  result = Run { script: parsed, history: machine.run(parsed, seed: 1), has_runaway: true }
+  result = Run(text)
   expect result.condemned().has("suspect") and not result.is_in_condemned_branch("init")
 }
 
@@ -324,13 +300,9 @@ fn Session.first_slowing(self, does_shell_exit: Bool) -> (Duration, Int)? {
     {@family.programs}
     """
 
-  history = machine.run(script.parse(text.replace(";", "\n")), @seed)
-  history.timeline
-    .filter_map(((at, entry)) => {
-      :notice(notice, _) = entry else return none
-      if notice.case.shape is :copying { (at, notice.live) } else { none }
-    })
-    .first()
+  notices = Run(text, @seed).notices()
+  (at, first) = try notices.first_where(((_, notice)) => notice.case.shape is :copying)
+  (at, first.live)
 }
 
 test "a family is slowed for copying itself just the same, whether or not its shell has exited" (

@@ -1,9 +1,8 @@
 // Whole families of processes under the governor: who is blamed, and who is left alone.
 import ./governor { Change }
-import ./machine { History, Tally, Total }
-import ./script { Script }
+import ./machine { Tally, Total }
+import ./runs { Run }
 
-// A semicolon stands for a line break.
 const common = """
   program bomb; fork bomb; fork bomb; end
   program leak; repeat; fork idle; work 10ms; end; end
@@ -15,37 +14,18 @@ const common = """
   program as; work 10ms..50ms; end
   """
 
-data Run { script: Script, history: History }
-
 // The report calls a process innocent if no branch around it was condemned, rightly or not. So each
 // test says which programs are runaways, and no other may found a condemned branch.
 fn run(text: Str, runaways: [Str] = []) -> Run {
-  parsed = script.parse("{text}\n{common}".replace(";", "\n"))
-  history = machine.run(parsed, seed: 1)
-  expect history.innocent.all(tally => tally.ended == 0)
-  for (_, entry) in history.timeline {
-    if entry is :notice(notice, _) and notice.change is :condemned {
-      expect runaways.has(parsed.programs[notice.founder.program].name)
-    }
-  }
-
-  Run { script: parsed, history }
+  result = Run("{text}\n{common}")
+  expect result.history.innocent.all(tally => tally.ended == 0)
+  for notice in result.notices_of(:condemned) { expect runaways.has(result.name_of(notice)) }
+  result
 }
-
-fn Run.number(self, name: Str) -> Size {
-  @script.programs.find_where(code => code.name == name) else panic("no {name}")
-}
-
-fn Run.tally(self, name: Str) -> Tally { @history.innocent[@number(name)] }
-fn Run.guilty_tally(self, name: Str) -> Tally { @history.guilty[@number(name)] }
 
 // The founders of the branches that had such a change, in order.
 fn Run.branches(self, change: Change) -> List<Text> {
-  @history.timeline.filter_map(((_, entry)) => {
-    :notice(notice, _) = entry else return none
-    if notice.change != change { return none }
-    "{@script.programs[notice.founder.program].name}[{notice.founder.pid}] {notice.case.shape}"
-  })
+  @notices_of(change).map(notice => "{@name_of(notice)}[{notice.founder.pid}] {notice.case.shape}")
 }
 
 fn Run.is_untouched(self, names: [Str]) -> Bool {

@@ -1,5 +1,6 @@
 // These tests run the real main on a simulated host.
 import server/scenarios { CommandResult, run_command }
+import ./runs { with_line_breaks }
 
 const small_build = """
   slots 4
@@ -129,10 +130,9 @@ test "in the demo of a rescue, the shell is kept, the leaks are killed and the e
   })
 }
 
-// A semicolon in the script stands for a line break.
 fn expect_report(script: Str, expected: Str) {
   with_tool(() => {
-    expect run_command("-", input: script.replace(";", "\n")) == CommandResult { stdout: expected }
+    expect run_command("-", input: with_line_breaks(script)) == CommandResult { stdout: expected }
   })
 }
 
@@ -539,7 +539,7 @@ test "a start or a login that's due at or after the stop is said never to have h
 // Compares the lines that end a report's timeline, without their indentation.
 fn expect_timeline_end(script: Str, expected: [Str]) {
   with_tool(() => {
-    report = run_command("-", input: script.replace(";", "\n")).stdout
+    report = run_command("-", input: with_line_breaks(script)).stdout
     timeline = report.cut_text("Timeline\n").1 else panic("no timeline in {report}")
     lines = timeline.cut_text("\n\n").0.lines().map(line => line.trim())
     expect lines.last_items(expected.size) == expected
@@ -1343,7 +1343,7 @@ test "a slowed bomb that has waited at a full table doesn't take the room that a
     """
 
   with_tool(() => {
-    report = run_command("-", input: script.replace(";", "\n")).stdout
+    report = run_command("-", input: with_line_breaks(script)).stdout
     expect rooms_in(report) is [room] and room >= 370
     expect report.lines().any(line => line.words().list() is ["backup", "1", "1", ..])
   })
@@ -1358,7 +1358,7 @@ test "a spared bomb slows down as the room runs out, though its turns were given
     """
 
   with_tool(() => {
-    rooms = rooms_in(run_command("-", input: script.replace(";", "\n")).stdout)
+    rooms = rooms_in(run_command("-", input: with_line_breaks(script)).stdout)
     expect rooms.size == 59 and rooms[58] == 0
 
     // The bomb is slowed within its first second, and has two queues.
@@ -1423,7 +1423,7 @@ test "a branch line shows that a founder has exited, though its deep descendants
     """
 
   with_tool(() => {
-    report = run_command("-", input: script.replace(";", "\n")).stdout
+    report = run_command("-", input: with_line_breaks(script)).stdout
     expect report.contains("slowed p64[64]") and report.contains("p63[63] > p64[64] (exited)\n")
   })
 }

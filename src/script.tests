@@ -1,3 +1,5 @@
+import ./runs { with_line_breaks }
+
 const sample = """
   slots 64  # A comment.
   reserve 2
@@ -36,9 +38,8 @@ test "a script's settings, launches and steps" {
   }
 }
 
-// Takes a script with a semicolon for each line break.
 fn mistake_in(text: Str) -> (Int, Problem)? {
-  _ = parse(text.replace(";", "\n")) catch mistake { return (mistake.line, mistake.problem) }
+  _ = parse(with_line_breaks(text)) catch mistake { return (mistake.line, mistake.problem) }
   none
 }
 

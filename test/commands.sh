@@ -1,10 +1,7 @@
 #!/bin/sh
 # Runs a login's commands on large tables, in the built program, $PROGRAM.
 set -eu
-
-expect_text() {
-  grep -qF -- "$1" out || { echo "expected '$1', but got: $(cat out)"; exit 1; }
-}
+. "$(dirname "$0")/helpers.sh"
 
 # The largest table is filled by a spared chain, which a login looks at and kills.
 "$PROGRAM" - > out <<END

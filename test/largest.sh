@@ -1,10 +1,7 @@
 #!/bin/sh
 # Runs large tables through the built program, $PROGRAM.
 set -eu
-
-expect_text() {
-  grep -qF -- "$1" out || { echo "expected '$1', but got: $(cat out)"; exit 1; }
-}
+. "$(dirname "$0")/helpers.sh"
 
 # The largest table, nearly filled by one chain of ancestors. A fork's cost mustn't grow with it.
 "$PROGRAM" - > out <<END

@@ -1,10 +1,7 @@
 #!/bin/sh
 # Runs long queues of jobs through the built program, $PROGRAM.
 set -eu
-
-expect_text() {
-  grep -qF -- "$1" out || { echo "expected '$1', but got: $(tail out)"; exit 1; }
-}
+. "$(dirname "$0")/helpers.sh"
 
 jobs() { yes "at $2 queue job" | head -n "$1"; }
 

@@ -1,10 +1,7 @@
 #!/bin/sh
 # Tries the built program, $PROGRAM, in an empty folder.
 set -eu
-
-expect_text() {
-  grep -qF -- "$1" out || { echo "expected '$1', but got: $(cat out)"; exit 1; }
-}
+. "$(dirname "$0")/helpers.sh"
 
 printf 'at 0s login shell\nprogram shell\nwork 1s\nend\n' > login.forks
 "$PROGRAM" login.forks > out

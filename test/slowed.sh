@@ -1,10 +1,7 @@
 #!/bin/sh
 # Runs slowed branches on large tables, in the built program, $PROGRAM.
 set -eu
-
-expect_text() {
-  grep -qF -- "$1" out || { echo "expected '$1', but got: $(tail out)"; exit 1; }
-}
+. "$(dirname "$0")/helpers.sh"
 
 # Tens of thousands of jobs run their commands inside a slowed build.
 timeout 60 "$PROGRAM" - > out <<END
