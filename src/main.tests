@@ -66,12 +66,49 @@ test "the report on a build that doesn't fit" with scenarios {
   })
 }
 
+test "a seed chooses the times that are drawn from a script's ranges" with scenarios {
+  script = """
+    at 0s start make
+
+    program make  # like make -j2
+      repeat 4
+        wait 1
+        fork cc
+      end
+      wait
+    end
+
+    program cc
+      work 1s..3s
+    end
+    """
+
+  expected = """
+    1024 slots, 8 reserved for login. Ran for 5.366s, with at most 3 processes at once.
+
+    Innocent work
+    program  started  finished  ended  running  mean run  forks  delayed  no room  waited
+    make           1         1      0        0    5.366s      4        0        0  0.000s
+    cc             4         4      0        0    2.401s      0        0        0  0.000s
+
+    """
+
+  scenarios.run(main, autostart: false, files: [("build.forks", script)], () => {
+    expect run_command("--seed 7 build.forks") == CommandResult { stdout: expected }
+  })
+}
+
 test "each way to fail has its exit code" with scenarios {
   with_tool(() => {
     expect run_command("-", input: "\nat 0s start x")
       == CommandResult { exit_code: 1, stderr: "forkguard: line 2: no program has that name\n" }
     expect run_command("x")
       == CommandResult { exit_code: 2, stderr: "forkguard: \"x\": no such file or folder\n" }
+    expect run_command("missing.forks") == CommandResult {
+      exit_code: 2,
+      stderr: "forkguard: \"missing.forks\": no such file or folder\n",
+    }
+
     expect run_command("").exit_code == 2
   })
 }

@@ -86,3 +86,65 @@ test "a loop that starts bombs is ended whole, while there's still room" with sc
 
   expect_report(script, expected)
 }
+
+test "a branch that's slowed for starting children is slowed anew when it copies itself"
+    with scenarios {
+  script = """
+    slots 128; at 0s start oops
+    program oops; repeat 30; fork idle; end; fork oops; fork oops; wait; end
+    program idle; work 1h; end
+    """
+
+  expected = """
+    128 slots, 8 reserved for login. Ran for 13.024s, with at most 70 processes at once.
+
+    Timeline
+        0.024s  slowed oops[1]: it starts children faster than they finish
+                  branch: oops[1]
+                  evidence: 24 recent births (0 of them copies), 0 recent deaths; 24 alive, room for 96 more
+        2.451s  slowed oops[32]: it starts children faster than they finish
+                  branch: oops[1] > oops[32]
+                  evidence: 18 recent births (0 of them copies), 0 recent deaths; 18 alive, room for 71 more
+        2.794s  slowed oops[1]: it's copying itself
+                  branch: oops[1]
+                  evidence: 46 recent births (2 of them copies), 0 recent deaths; 51 alive, room for 69 more
+       12.024s  condemned oops[1]: it kept growing while slowed, at 10 reviews
+                  evidence: 38 recent births (1 of them copies), 0 recent deaths; 70 alive, room for 50 more
+       12.095s  oops[32] is gone: 10 forks delayed
+       12.095s  ended oops[1]: 70 processes ended, 18 forks delayed and 0 denied
+
+    In condemned branches
+    program  started  finished  ended  running  mean run  forks  delayed  no room   waited
+    oops           3         0      3        0         -     71       28        0  21.626s
+    idle          67         0     67        0         -      0        0        0   0.000s
+
+    """
+
+  expect_report(script, expected)
+}
+
+test "a relay that only replaces itself is slowed as a copier, and then released" with scenarios {
+  script = """
+    slots 256; stop 2m; at 0s start relay
+    program relay; fork job; work 200ms; fork relay; end
+    program job; work 4s; end
+    """
+
+  expected = """
+    256 slots, 8 reserved for login. Ran for 120.000s, with at most 21 processes at once.
+
+    Timeline
+        3.030s  slowed relay[1]: it's copying itself
+                  branch: relay[1] (exited)
+                  evidence: 27 recent births (13 of them copies), 13 recent deaths; 16 alive, room for 232 more
+       14.030s  released relay[1]: its growth has faded, with 13 alive; 33 forks delayed
+
+    Innocent work
+    program  started  finished  ended  running  mean run  forks  delayed  no room  waited
+    relay        572       571      0        1    0.210s   1143       33        0  4.481s
+    job          572       553      0       19    4.001s      0        0        0  0.000s
+
+    """
+
+  expect_report(script, expected)
+}

@@ -1,6 +1,6 @@
 // What a login's `kill` ends.
 import server/scenarios
-import ../main { expect_report, expect_timeline_end }
+import ../main { expect_report }
 
 test "a login kills a leak that's never blamed" with scenarios {
   script = """
@@ -130,8 +130,28 @@ test "a kill that finishes off a condemned branch isn't counted in its ended lin
     program rescue; work 8500us; kill oops; end
     """
 
-  expect_timeline_end(script, [
-    "10.009s  kill oops by rescue[42]: 36 processes ended",
-    "10.010s  ended oops[1]: 5 processes ended, 58 forks delayed and 0 denied",
-  ])
+  expected = """
+    128 slots, 8 reserved for login. Ran for 11.004s, with at most 42 processes at once.
+
+    Timeline
+        0.004s  slowed oops[1]: it's copying itself
+                  branch: oops[1]
+                  evidence: 8 recent births (7 of them copies), 0 recent deaths; 8 alive, room for 112 more
+       10.000s  login of rescue got an ordinary slot
+       10.004s  condemned oops[1]: it kept growing while slowed, at 10 reviews
+                  evidence: 27 recent births (27 of them copies), 0 recent deaths; 41 alive, room for 78 more
+       10.009s  kill oops by rescue[42]: 36 processes ended
+       10.010s  ended oops[1]: 5 processes ended, 58 forks delayed and 0 denied
+
+    Innocent work
+    program  started  finished  ended  running  mean run  forks  delayed  no room  waited
+    rescue         1         1      0        0    0.009s      0        0        0  0.000s
+
+    In condemned branches
+    program  started  finished  ended  running  mean run  forks  delayed  no room    waited
+    oops          41         0     41        0         -     66       58        0  161.413s
+
+    """
+
+  expect_report(script, expected)
 }
