@@ -2,7 +2,7 @@
 // branch that have some flag.
 part of lineage
 
-pub type Flag = pinned | runaway
+pub spec type Flag = pinned | runaway
 
 pub spec fn Record.has_flag(self, flag: Flag) -> Bool {
   match flag {
