@@ -129,6 +129,8 @@ test "a queue of an unknown program is a mistake in the script" with scenarios {
   })
 }
 
+const readme: [u8] = embed "../README.md"
+const oops_demo: [u8] = embed "../demo/oops.forks"
 const bomb_demo: [u8] = embed "../demo/bomb.forks"
 const leak_demo: [u8] = embed "../demo/leak.forks"
 const full_demo: [u8] = embed "../demo/full.forks"
@@ -137,6 +139,17 @@ const queue_demo: [u8] = embed "../demo/queue.forks"
 
 fn report_on_demo(demo: [u8], options: Str = "") -> Text {
   run_command("{options} -", input: demo.utf8_lossy()).stdout
+}
+
+// Whether README.md has exactly this text as one of its indented blocks.
+fn is_shown_in_readme(text: Str) -> Bool {
+  lines = text.lines().map(line => if line.is_empty() { "\n" } else { "    {line}\n" })
+  readme.contains(":\n\n{lines.join("")}\n")
+}
+
+test "README.md's first script and its report are exactly as it shows them" with scenarios {
+  expect is_shown_in_readme(oops_demo.utf8_lossy())
+  with_tool(() => { expect is_shown_in_readme(report_on_demo(oops_demo)) })
 }
 
 test "the report on a bomb gives the branch, the evidence and the effect on innocent work"
