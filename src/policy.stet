@@ -156,6 +156,9 @@ pub fn Case.queue_for(self, home: Branch) -> edit ForkQueue {
 // Judges a branch on what a review has found, and keeps what later reviews need to know. It's for
 // the caller to condemn or release it.
 pub fn Case.review(edit self, found: Findings, now: Duration) -> Verdict {
+  // So all that's claimed of a verdict holds for a review.
+  claim result == Case { ..old self, is_loop_of_leaks: @is_loop_of_leaks }.verdict(found, now)
+
   if @seems_loop_of_leaks(found, now) { @is_loop_of_leaks = true }
   verdict = @verdict(found, now)
   if verdict is :strike | :reprieve | :condemn | :condemn_for_room {
