@@ -155,7 +155,6 @@ proof fn recount_keeps_tree(tree: Lineage, after: [Record], changed: Branch) {
   claim follows_flag(before, after, :runaway, changed)
 
   halves_after(before, after, kernel, tree.ordinary_slots)
-  holders_after(before, after, changed)
   flags_after(before, after, changed)
   recount_keeps_lists(before, after)
   same_parents_keep_lines(before, after, tree.unused.is_taken)
