@@ -221,9 +221,9 @@ pub fn Governor.fork(edit self, parent: Slot, program: Program, now: Duration) -
   }
 
   // A slowed branch is kept out of the reserve, even if it's the owner's.
-  is_slowed = @nearest_case(home, _ => true) is not none
-  if not @processes.has_room(if is_slowed { :ordinary } else { role.of_child() }) {
-    return :no_room
+  if @processes.room() == 0 {
+    is_slowed = @nearest_case(home, _ => true) is not none
+    if is_slowed or not @processes.has_room(role.of_child()) { return :no_room }
   }
 
   if delayer is some(index) and not @let_through(index, home, now) {
